@@ -1,4 +1,4 @@
-// The supply's books: how much current each channel has reserved.
+// The supply's books: how much current each channel has reserved, and who is waiting for some.
 
 pub const channel_count = 8
 
@@ -17,15 +17,30 @@ pub unique type Reservation {
   pub readonly current: Current,
 } must finish
 
+// A channel's place in the line for headroom.
+pub unique type Ticket { channel: Channel, current: Current } must finish
+
+pub data Request { channel: Channel, amount: Microamps }
+
 pub type Ledger {
   pub readonly limit: Microamps,
   pub readonly total: Microamps = 0,
   pub readonly held: List<Microamps>,
+  pub readonly line: List<Request> = [],  // The oldest request comes first.
 }
   claim @held.size == channel_count
   claim @total == @held.sum()
   claim 0 <= @held.sum() <= @limit
   claim every method { @limit == old @limit }
+
+  // Nobody is kept waiting for current that the supply can spare.
+  claim every request in @line { @total + request.amount > @limit }
+
+spec fn asked_by(line: [Request], channel: Channel) -> Int {
+  line.sum(request => if request.channel == channel { request.amount } else { 0 })
+}
+
+fn fits(amount: Microamps, total: Microamps, limit: Microamps) -> Bool { amount <= limit - total }
 
 pub fn Ledger.new(limit: Microamps) -> Ledger {
   claim result.limit == limit and result.total == 0
@@ -45,17 +60,64 @@ pub fn Ledger.try_reserve(edit self, channel: Channel, current: Current) -> Rese
   }
 
   amount = current.abs()
-  if amount > @limit - @total { return none }
+  if not fits(amount, @total, @limit) { return none }
   @held[channel] += amount
   @total += amount
   Reservation { channel, current }
 }
 
+// Frees the reserved current, and hands it to the waiting requests that now fit, oldest first. If
+// they had to wake up and ask again, a channel with back-to-back pulses could always beat them to
+// it.
 pub fn Ledger.release(edit self, take reservation: Reservation) {
   require reservation.current.abs() <= @held[reservation.channel]
-  claim @total == old @total - (old reservation.current).abs()
+
+  // Only this reservation leaves the books. Each request is either granted or still in line.
+  claim every each: Channel {
+    @held[each] + asked_by(@line, each)
+      == old @held[each]
+        + asked_by(old @line, each)
+        - if each == old reservation.channel { (old reservation.current).abs() } else { 0 }
+  }
 
   Reservation { channel, current } = take reservation
   @held[channel] -= current.abs()
   @total -= current.abs()
+
+  waiting = replace(edit @line, [])
+  for request in waiting {
+    if fits(request.amount, @total, @limit) {
+      @held[request.channel] += request.amount
+      @total += request.amount
+    } else {
+      @line.push(request)
+    }
+  }
+}
+
+pub fn Ledger.is_waiting(self, channel: Channel) -> Bool {
+  @line.any(request => request.channel == channel)
+}
+
+// Puts a request that was just refused at the end of the line.
+pub fn Ledger.join_line(edit self, channel: Channel, current: Current) -> Ticket {
+  require not fits(current.abs(), @total, @limit), not @is_waiting(channel)
+  claim @line == old @line + [Request { channel, amount: current.abs() }]
+  claim @held == old @held
+
+  @line.push(Request { channel, amount: current.abs() })
+  Ticket { channel, current }
+}
+
+// Returns the reservation if the request has been granted, and otherwise withdraws the request.
+pub fn Ledger.leave_line(edit self, take ticket: Ticket) -> Reservation? {
+  require @is_waiting(ticket.channel) or ticket.current.abs() <= @held[ticket.channel]
+  claim (result is none) == (old self).is_waiting(old ticket.channel)
+  claim @line == (old @line).filter(request => request.channel != old ticket.channel)
+  claim @held == old @held
+
+  Ticket { channel, current } = take ticket
+  was_granted = not @is_waiting(channel)
+  @line.retain(request => request.channel != channel)
+  if was_granted { Reservation { channel, current } } else { none }
 }

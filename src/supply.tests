@@ -34,3 +34,38 @@ test "the largest currents don't overflow" {
   expect ledger.would_grant(0)
   ledger.release(take all)
 }
+
+// Ends a wait, and says whether the request had been granted.
+fn Ledger.was_granted(edit self, take ticket: Ticket) -> Bool {
+  reservation = @leave_line(take ticket) else return false
+  @release(take reservation)
+  true
+}
+
+test "released current goes to the oldest requests that fit, before anyone can ask again" {
+  var ledger = Ledger.new(1000)
+  first = ledger.reserve(0, 1000)
+  oldest = ledger.join_line(3, 700)
+  too_large = ledger.join_line(1, -700)
+  small = ledger.join_line(2, 300)
+
+  ledger.release(take first)
+  expect ledger.held == [0, 0, 300, 700, 0, 0, 0, 0]
+  expect not ledger.would_grant(1)
+
+  expect not ledger.was_granted(take too_large)
+  expect ledger.was_granted(take oldest)
+  expect ledger.was_granted(take small)
+  expect ledger.total == 0 and ledger.line.is_empty()
+}
+
+test "a request that fits doesn't wait behind one that doesn't" {
+  var ledger = Ledger.new(1000)
+  first = ledger.reserve(0, 600)
+  large = ledger.join_line(1, 900)
+  expect ledger.would_grant(400)
+
+  expect not ledger.was_granted(take large)
+  ledger.release(take first)
+  expect ledger.total == 0
+}

@@ -1,0 +1,56 @@
+// The model cells. Each is a Randles circuit: the solution's resistance, in series with the double
+// layer's capacitance, which leaks through the charge-transfer resistance.
+import ./supply { Channel, Current, Reservation, channel_count }
+
+const solution_ohms = 10.0
+const transfer_ohms = 100.0
+const layer_farads = 0.001
+const time_constant_seconds = transfer_ohms * layer_farads
+
+// `current` has been flowing from the time `since`, when the double layer was at `layer_mv`.
+type Cell { current: Current = 0, since: MonotonicTime, layer_mv: F64 = 0.0 }
+
+fn millivolts(current: Current, ohms: F64) -> F64 { F64(current) * ohms / 1000.0 }
+
+fn Cell.layer_mv_at(self, now: MonotonicTime) -> F64 {
+  settled = millivolts(@current, transfer_ohms)
+  settled + (@layer_mv - settled) * (-(now - @since).float_seconds() / time_constant_seconds).exp()
+}
+
+fn Cell.potential_mv(self, now: MonotonicTime) -> F64 {
+  millivolts(@current, solution_ohms) + @layer_mv_at(now)
+}
+
+fn Cell.switched_to(self, current: Current, now: MonotonicTime) -> Cell {
+  Cell { current, since: now, layer_mv: @layer_mv_at(now) }
+}
+
+pub shared port Cells = Rack { switch_on, switch_off, current, potential_mv }
+
+pub type Rack { cells: [Cell; channel_count] }
+
+pub fn Rack.new(now: MonotonicTime) -> Rack { Rack { cells: [Cell { since: now }; channel_count] } }
+
+// The channel and the current come from the reservation, so a pulse can't ask for any others.
+pub fn Rack.switch_on(edit self, reservation: Reservation, now: MonotonicTime) {
+  claim every each: Channel {
+    @current(each)
+      == if each == reservation.channel { reservation.current } else { (old self).current(each) }
+  }
+
+  @cells[reservation.channel] = @cells[reservation.channel].switched_to(reservation.current, now)
+}
+
+pub fn Rack.switch_off(edit self, channel: Channel, now: MonotonicTime) {
+  claim every each: Channel {
+    @current(each) == if each == channel { 0 } else { (old self).current(each) }
+  }
+
+  @cells[channel] = @cells[channel].switched_to(0, now)
+}
+
+pub fn Rack.current(self, channel: Channel) -> Current { @cells[channel].current }
+
+pub fn Rack.potential_mv(self, channel: Channel, now: MonotonicTime) -> F64 {
+  @cells[channel].potential_mv(now)
+}

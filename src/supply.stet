@@ -6,7 +6,7 @@ pub const channel_count = 8
 pub type Channel = Int where 0 <= it < channel_count
 
 // A current in microamps, which is negative for a cathodic pulse.
-pub type Current = Int where it > Int.min_value()
+pub type Current = Int where it > Int.min_value(), "is too large"
 
 // The size of a current. The supply delivers a pulse of either sign, so this is what it counts.
 pub type Microamps = Int where it >= 0

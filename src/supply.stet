@@ -22,6 +22,8 @@ pub unique type Ticket { channel: Channel, current: Current } must finish
 
 pub data Request { channel: Channel, amount: Microamps }
 
+pub shared port Supply = Ledger { try_reserve, release, reserved, reserved_by }
+
 pub type Ledger {
   pub readonly limit: Microamps,
   pub readonly total: Microamps = 0,
@@ -47,6 +49,10 @@ pub fn Ledger.new(limit: Microamps) -> Ledger {
 
   Ledger { limit, held: List.filled(channel_count, 0) }
 }
+
+pub fn Ledger.reserved(self) -> Microamps { @total }
+
+pub fn Ledger.reserved_by(self, channel: Channel) -> Microamps { @held[channel] }
 
 pub fn Ledger.try_reserve(edit self, channel: Channel, current: Current) -> Reservation? {
   claim (result is not none) == (old @total + current.abs() <= @limit)

@@ -1,0 +1,48 @@
+// Spends a reservation on a pulse.
+import ./cells { Cells }
+import ./supply { Current, Reservation, Supply }
+
+// What a cell did during one step.
+pub data Reading {
+  drawn: Current,
+  start: MonotonicTime,
+  end: MonotonicTime,
+  start_mv: F64,
+  end_mv: F64,
+}
+
+pub data Pulse { reading: Reading, was_interrupted: Bool }
+
+pub fn spend(take reservation: Reservation, duration: Duration) -> Pulse {
+  // The reservation pays for exactly one pulse.
+  claim Cells.switch_on.calls.size == 1 and Supply.release.calls.size == 1
+  claim before Cells.switch_on(paid, _) {
+    paid.channel == reservation.channel and paid.current == reservation.current
+  }
+
+  // No other channel gets this current until the cell has stopped drawing it.
+  claim before Supply.release(_) {
+    Cells.switch_on called
+      and after Cells.switch_on(paid, _) returned _ { Cells.switch_off(paid.channel) called }
+  }
+
+  channel = reservation.channel
+  start = Clock.monotonic()
+  Cells.switch_on(reservation, start)
+  start_mv = Cells.potential_mv(channel, start)
+
+  was_interrupted = Timer.sleep(duration) is not :woke
+
+  end = Clock.monotonic()
+  reading = Reading {
+    drawn: Cells.current(channel),
+    start,
+    end,
+    start_mv,
+    end_mv: Cells.potential_mv(channel, end),
+  }
+
+  Cells.switch_off(channel, end)
+  Supply.release(take reservation)
+  Pulse { reading, was_interrupted }
+}

@@ -1,6 +1,6 @@
 // Spends a reservation on a pulse.
 import ./cells { Cells }
-import ./supply { Current, Reservation, Supply }
+import ./supply { Channel, Current, Reservation, Supply }
 
 // What a cell did during one step.
 pub data Reading {
@@ -45,4 +45,11 @@ pub fn spend(take reservation: Reservation, duration: Duration) -> Pulse {
   Cells.switch_off(channel, end)
   Supply.release(take reservation)
   Pulse { reading, was_interrupted }
+}
+
+// The reading for a step whose pulse never began.
+pub fn read_at_rest(channel: Channel) -> Reading {
+  now = Clock.monotonic()
+  mv = Cells.potential_mv(channel, now)
+  Reading { drawn: Cells.current(channel), start: now, end: now, start_mv: mv, end_mv: mv }
 }

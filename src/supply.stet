@@ -1,4 +1,5 @@
 // The supply's books: how much current each channel has reserved, and who is waiting for some.
+import tasks
 
 pub const channel_count = 8
 
@@ -22,7 +23,18 @@ pub unique type Ticket { channel: Channel, current: Current } must finish
 
 pub data Request { channel: Channel, amount: Microamps }
 
-pub shared port Supply = Ledger { try_reserve, release, reserved, reserved_by }
+// Wakes the channels that are in line, when a request has been granted.
+pub const granted = tasks.Notify.new()
+
+pub shared port Supply = Ledger {
+  try_reserve,
+  release,
+  join_line,
+  is_waiting,
+  leave_line,
+  reserved,
+  reserved_by,
+}
 
 pub type Ledger {
   pub readonly limit: Microamps,
@@ -95,6 +107,7 @@ pub fn Ledger.release(edit self, take reservation: Reservation) {
     if fits(request.amount, @total, @limit) {
       @held[request.channel] += request.amount
       @total += request.amount
+      granted.wake_all()
     } else {
       @line.push(request)
     }

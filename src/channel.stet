@@ -1,0 +1,113 @@
+// Runs one channel's program, asking the supply for headroom before each pulse.
+import tasks
+import ./program { Step }
+import ./pulse
+import ./records { Event, EventKind, Outcome, Place, Recorder, TraceRow }
+import ./supply { Channel, Reservation, Supply, Ticket }
+
+pub data Settings { patience: Duration }
+
+pub type Ending = finished | stopped | write_failed(Text)
+
+pub data Summary { ran: Int = 0, skipped: Int = 0, ending: Ending = :finished }
+
+type Answer = granted(Reservation) | in_line(Ticket)
+
+// A release between the refusal and joining the line would pass this request by.
+fn ask(place: Place) -> Answer {
+  atomic Supply {
+    match Supply.try_reserve(place.channel, place.requested) {
+      some(reservation) => :granted(take reservation)
+      none => :in_line(Supply.join_line(place.channel, place.requested))
+    }
+  }
+}
+
+fn log(place: Place, kind: EventKind, waited: Duration) {
+  at = Clock.monotonic()
+  Recorder.log(Event { at, place, kind, waited, supply_reserved: Supply.reserved() })
+}
+
+// Returns the reservation, unless patience runs out or the run is stopped, and how long it waited.
+fn wait_in_line(take ticket: Ticket, place: Place, patience: Duration) -> (Reservation?, Duration) {
+  since = Clock.monotonic()
+  log(place, :waiting, 0s) catch e {
+    if take Supply.leave_line(take ticket) is some(unused) { Supply.release(take unused) }
+    fail e
+  }
+
+  // A grant can still come after this times out, so only `leave_line` knows how the wait ended.
+  _ = supply.granted.wait_until(patience, () => not Supply.is_waiting(place.channel))
+  waited = Clock.monotonic() - since
+  reservation = Supply.leave_line(take ticket) else return (none, waited)
+
+  if tasks.is_canceled() {
+    Supply.release(take reservation)
+    return (none, waited)
+  }
+
+  log(place, :granted, waited) catch e {
+    Supply.release(take reservation)
+    fail e
+  }
+
+  (reservation, waited)
+}
+
+fn get_headroom(place: Place, patience: Duration) -> (Reservation?, Duration) {
+  // This also lets the other channels run during a long series of skips with no patience.
+  if not tasks.may_wait() { return (none, 0s) }
+
+  match ask(place) {
+    :granted(reservation) => (reservation, 0s)
+    :in_line(ticket) => wait_in_line(take ticket, place, patience)
+  }
+}
+
+fn run_step(place: Place, duration: Duration, settings: Settings) -> Outcome {
+  (headroom, waited) = get_headroom(place, settings.patience)
+  (outcome, reading) = match take headroom {
+    some(reservation) => {
+      spent = pulse.spend(take reservation, duration)
+      (if spent.was_interrupted { Outcome.stopped } else { Outcome.ran }, spent.reading)
+    }
+    none => (
+      if tasks.is_canceled() { Outcome.stopped } else { Outcome.skipped },
+      pulse.read_at_rest(place.channel),
+    )
+  }
+
+  match outcome {
+    :ran => {}
+    :skipped => log(place, :skipped, waited)
+    :stopped => log(place, :stopped, waited)
+  }
+
+  Recorder.trace(TraceRow { place, outcome, waited, reading })
+  outcome
+}
+
+// A failure ends only this channel, so it's returned in the summary.
+pub fn run(channel: Channel, steps: [Step], settings: Settings) -> Summary {
+  var summary = Summary {}
+  for index, step in steps {
+    place = Place { channel, number: index + 1, requested: step.current }
+    outcome = run_step(place, step.duration(), settings) catch e {
+      return Summary { ..summary, ending: :write_failed("{e}") }
+    }
+
+    match outcome {
+      :ran => summary.ran += 1
+      :skipped => summary.skipped += 1
+      :stopped => return Summary { ..summary, ending: :stopped }
+    }
+  }
+
+  summary
+}
+
+pub type Programs = List<List<Step>> where it.size <= supply.channel_count
+
+pub fn run_all(programs: Programs, settings: Settings) -> List<Summary> {
+  tasks.map_index(programs.size, channel => run(channel, programs[channel], settings))
+}

@@ -1,0 +1,26 @@
+// What a run writes down: a trace for each channel, and one log for all of them.
+import io
+import ./pulse { Reading }
+import ./supply { Channel, Current, Microamps }
+
+// A step of one channel's program. `number` counts from 1.
+pub data Place { channel: Channel, number: Int, requested: Current }
+
+pub type Outcome = ran | skipped | stopped
+
+pub data TraceRow { place: Place, outcome: Outcome, waited: Duration, reading: Reading }
+
+pub type EventKind = waiting | granted | skipped | stopped
+
+pub data Event {
+  at: MonotonicTime,
+  place: Place,
+  kind: EventKind,
+  waited: Duration,
+  supply_reserved: Microamps,  // This is the total for all channels.
+}
+
+pub port Recorder {
+  trace(row: TraceRow) fails io.Error
+  log(event: Event) fails io.Error
+}

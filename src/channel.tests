@@ -7,16 +7,24 @@ shared type FakeRecorder {
   start: MonotonicTime,
   rows: List<TraceRow> = [],
   events: List<Event> = [],
+  failures: Int = 0,
+}
+
+fn FakeRecorder.maybe_fail(edit self, file: Str) fails io.Error {
+  if sim.should_fail(file) {
+    @failures += 1
+    fail io.Error { path: file, reason: :full }
+  }
 }
 
 FakeRecorder is Recorder {
   fn trace(edit self, row: TraceRow) fails io.Error {
-    if sim.should_fail("trace") { fail io.error("trace", :full) }
+    @maybe_fail("trace")
     @rows.push(row)
   }
 
   fn log(edit self, event: Event) fails io.Error {
-    if sim.should_fail("log") { fail io.error("log", :full) }
+    @maybe_fail("log")
     @events.push(event)
   }
 }
@@ -80,4 +88,137 @@ test "back-to-back pulses don't keep a waiting channel out" {
   _ = run_exactly([steps([(limit, 20), (limit, 20)]), steps([(0, 10), (limit, 5)])], 15ms)
   expect trace_of(0) == ["ran 0-20", "ran 25-45"]
   expect trace_of(1) == ["ran 0-10", "ran 20-25"]
+}
+
+// These sizes make pulses compete, fill the supply exactly, exceed it and end at the same time.
+type Hundreds = Int where -11 <= it <= 11
+type Ticks = Int where 1 <= it <= 4
+type Plan = List<(Hundreds, Ticks)> where it.size <= 3
+type PatienceTicks = Int where 0 <= it <= 8
+const tick_ms = 10
+
+fn programs_from(plans: [Plan; 8]) -> Programs {
+  plans.map(plan => steps(plan.map(((hundreds, ticks)) => (hundreds * 100, ticks * tick_ms))))
+}
+
+// Every channel has work, and together they want more than three times the supply.
+fn crowded() -> Programs {
+  List.filled_by(8, channel => steps([(100 * (channel + 1), 20), (-100 * (8 - channel), 10)]))
+}
+
+fn is_within_budget() -> Bool {
+  channels = List.filled_by(8, channel => channel)
+  0 <= Supply.reserved() <= limit
+    and Supply.reserved() == channels.sum(channel => Supply.reserved_by(channel))
+    and channels.sum(channel => Cells.current(channel).abs()) <= limit
+    and channels.all(channel => Cells.current(channel).abs() <= Supply.reserved_by(channel))
+}
+
+fn expect_nothing_left() {
+  expect Supply.reserved() == 0
+  for channel in 0..8 {
+    expect Cells.current(channel) == 0 and not Supply.is_waiting(channel)
+  }
+}
+
+// Checks that each step of a channel that finished has one row, and the events that go with it.
+fn expect_full_record(channel: Channel, program: [Step], patience: Duration, summary: Summary) {
+  rows = Recorder.rows.filter(row => row.place.channel == channel)
+  ran = rows.count(row => row.outcome is :ran)
+  expect rows.size == program.size
+  expect summary == Summary { ran, skipped: program.size - ran }
+
+  for index, row in rows {
+    step = program[index]
+    expect row.place == Place { channel, number: index + 1, requested: step.current }
+    kinds = Recorder.events.filter(event => event.place == row.place).map(event => event.kind)
+    if row.outcome is :ran {
+      expect row.reading.drawn == step.current
+      expect row.reading.end - row.reading.start >= 1ms * step.duration_ms
+      expect kinds == [:waiting, :granted] or (kinds.is_empty() and row.waited == 0s)
+    } else {
+      expect row.outcome is :skipped and row.reading.drawn == 0 and row.waited >= patience
+      expect kinds == [:waiting, :skipped]
+    }
+  }
+}
+
+// What the traces say that the cells drew at this time, without asking the supply.
+fn drawn_at(time: MonotonicTime) -> Int {
+  Recorder.rows
+    .filter(row => row.reading.start <= time < row.reading.end)
+    .sum(row => row.reading.drawn.abs())
+}
+
+test "by the traces alone, the supply is never overdrawn and nobody waits for spare current" (
+  plans: [Plan; 8],
+  patience_ticks: PatienceTicks,
+) {
+  programs = programs_from(plans)
+  patience = 1ms * patience_ticks * tick_ms
+  summaries = always(is_within_budget, () => run_exactly(programs, patience))
+
+  expect_nothing_left()
+  for channel, program in programs {
+    expect_full_record(channel, program, patience, summaries[channel])
+  }
+
+  for row in Recorder.rows {
+    expect drawn_at(row.reading.start) <= limit
+    expect row.waited <= patience
+    for ago in 1..=row.waited.ms() {
+      expect drawn_at(row.reading.start - 1ms * ago) + row.place.requested.abs() > limit
+    }
+  }
+}
+
+test "in any order of tasks, the budget holds and every step is recorded" (
+  patience_ticks: PatienceTicks,
+) {
+  programs = crowded()
+  patience = 1ms * patience_ticks * tick_ms
+  summaries = always(is_within_budget, () => {
+    simulate(only: [], () => run_all(programs, Settings { patience }))
+  })
+
+  expect_nothing_left()
+  expect Cells.switch_on.calls.size == summaries.sum(summary => summary.ran)
+  for channel, program in programs {
+    expect_full_record(channel, program, patience, summaries[channel])
+  }
+}
+
+test "a channel that fails at any write leaves nothing reserved, and the others finish" {
+  programs = crowded()
+  summaries = always(is_within_budget, () => {
+    simulate(() => run_all(programs, Settings { patience: 50ms }))
+  })
+
+  expect_nothing_left()
+  expect summaries.count(summary => summary.ending is :write_failed(_)) == Recorder.failures
+  for channel, summary in summaries {
+    if summary.ending is :write_failed(_) { continue }
+    expect_full_record(channel, programs[channel], 50ms, summary)
+  }
+}
+
+test "a run that's stopped at any time leaves nothing reserved, and skips nothing early" {
+  stop_after = 5ms * each(0..20)
+  summaries = always(is_within_budget, () => simulate(only: [], () => {
+    tasks.cancel_when(
+      () => run_all(crowded(), Settings { patience: 50ms }),
+      () => sim.sleep(stop_after),
+    )
+  }))
+
+  expect_nothing_left()
+  expect Recorder.rows.all(row => row.outcome is not :skipped or row.waited >= 50ms)
+  for channel, summary in summaries {
+    if summary.ending is :stopped {
+      expect trace_of(channel).last() is some(last) and last.starts_with("stopped")
+      expect log_of(channel).last() is some(last) and last.starts_with("stopped")
+    } else {
+      expect_full_record(channel, crowded()[channel], 50ms, summary)
+    }
+  }
 }

@@ -9,6 +9,12 @@ pub data Settings { patience: Duration }
 
 pub type Ending = finished | stopped | write_failed(Text)
 
+pub table Ending.text(self) -> Str {
+  :finished        => "finished"
+  :stopped         => "stopped"
+  :write_failed(_) => "failed to write"
+}
+
 pub data Summary { ran: Int = 0, skipped: Int = 0, ending: Ending = :finished }
 
 type Answer = granted(Reservation) | in_line(Ticket)

@@ -10,7 +10,7 @@ pub type Channel = Int where 0 <= it < channel_count
 pub type Current = Int where it > Int.min_value(), "is too large"
 
 // The size of a current. The supply delivers a pulse of either sign, so this is what it counts.
-pub type Microamps = Int where it >= 0
+pub type Microamps = Int where it >= 0, "can't be negative"
 
 // The right to run one pulse of this current on this channel.
 pub unique type Reservation {

@@ -7,6 +7,8 @@ const transfer_ohms = 100.0
 const layer_farads = 0.001
 const time_constant_seconds = transfer_ohms * layer_farads
 
+pub type Millivolts = Int where it >= 1, "must be at least 1"
+
 // `current` has been flowing from the time `since`, when the double layer was at `layer_mv`.
 type Cell { current: Current = 0, since: MonotonicTime, layer_mv: F64 = 0.0 }
 
@@ -25,7 +27,20 @@ fn Cell.switched_to(self, current: Current, now: MonotonicTime) -> Cell {
   Cell { current, since: now, layer_mv: @layer_mv_at(now) }
 }
 
-pub shared port Cells = Rack { switch_on, switch_off, current, potential_mv }
+// Returns how long after `since` the potential passes the cutoff, in either direction, if it ever
+// does.
+fn Cell.time_to_cutoff(self, cutoff: Millivolts) -> Duration? {
+  first = @potential_mv(@since)
+  settled = millivolts(@current, solution_ohms + transfer_ohms)
+  if first.abs() > F64(cutoff) { return 0s }
+  if settled.abs() <= F64(cutoff) { return none }
+
+  edge = if settled > 0.0 { F64(cutoff) } else { -F64(cutoff) }
+  seconds = time_constant_seconds * ((settled - first) / (settled - edge)).ln()
+  Duration.from_float_seconds(seconds) else panic("the edge lies between first and settled")
+}
+
+pub shared port Cells = Rack { switch_on, switch_off, current, potential_mv, time_to_cutoff }
 
 pub type Rack { cells: [Cell; channel_count] }
 
@@ -53,4 +68,14 @@ pub fn Rack.current(self, channel: Channel) -> Current { @cells[channel].current
 
 pub fn Rack.potential_mv(self, channel: Channel, now: MonotonicTime) -> F64 {
   @cells[channel].potential_mv(now)
+}
+
+// Returns how long this reservation's pulse could last if it began now, or none if it has no limit.
+pub fn Rack.time_to_cutoff(
+  self,
+  reservation: Reservation,
+  cutoff: Millivolts,
+  now: MonotonicTime,
+) -> Duration? {
+  @cells[reservation.channel].switched_to(reservation.current, now).time_to_cutoff(cutoff)
 }

@@ -24,3 +24,28 @@ test "the potential agrees with adding up the charge in small steps" (pulses: Pu
     expect (cell.potential_mv(now) - (volts + amps * 10.0) * 1000.0).abs() < 0.5
   }
 }
+
+test "a pulse stays within the cutoff until the predicted time, and is at it then" (
+  before: i16,
+  current: i16,
+  cutoff_less_one: u8,
+) {
+  cutoff = Int(cutoff_less_one) + 1
+  start = Clock.monotonic() + 100ms
+  cell = Cell { current: Int(before), since: start - 100ms }.switched_to(Int(current), start)
+  first = cell.potential_mv(start).abs()
+
+  match cell.time_to_cutoff(cutoff) {
+    none => expect max(first, cell.potential_mv(start + 1h).abs()) <= F64(cutoff) + 1e-9
+    some(time) if first > F64(cutoff) => expect time == 0s
+    some(time) => expect (cell.potential_mv(start + time).abs() - F64(cutoff)).abs() < 0.05
+  }
+}
+
+test "the cutoff's extremes" {
+  rested = Cell { since: Clock.monotonic() }
+  expect rested.switched_to(1000, rested.since).time_to_cutoff(110) is none
+  expect rested.switched_to(-1000, rested.since).time_to_cutoff(10) == 0s
+  expect rested.switched_to(Int.max_value(), rested.since).time_to_cutoff(1) == 0s
+  expect rested.switched_to(Int.max_value(), rested.since).time_to_cutoff(Int.max_value()) is none
+}

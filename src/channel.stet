@@ -1,16 +1,18 @@
 // Runs one channel's program, asking the supply for headroom before each pulse.
 import tasks
+import ./cells { Cells, Millivolts }
 import ./program { Step }
-import ./pulse
+import ./pulse { Reading }
 import ./records { Event, EventKind, Outcome, Place, Recorder, TraceRow }
 import ./supply { Channel, Reservation, Supply, Ticket }
 
-pub data Settings { patience: Duration }
+pub data Settings { patience: Duration, cutoff: Millivolts? = none }
 
-pub type Ending = finished | stopped | write_failed(Text)
+pub type Ending = finished | cut_off | stopped | write_failed(Text)
 
 pub table Ending.text(self) -> Str {
   :finished        => "finished"
+  :cut_off         => "cut off"
   :stopped         => "stopped"
   :write_failed(_) => "failed to write"
 }
@@ -70,13 +72,32 @@ fn get_headroom(place: Place, patience: Duration) -> (Reservation?, Duration) {
   }
 }
 
+// Runs as much of the pulse as keeps the cell within the cutoff, which may be none of it.
+fn deliver(
+  take reservation: Reservation,
+  duration: Duration,
+  cutoff: Millivolts?,
+) -> (Outcome, Reading) {
+  var safe_time = duration
+  if cutoff is some(mv) and Cells.time_to_cutoff(reservation, mv, Clock.monotonic()) is some(time) {
+    safe_time = min(time, duration)
+  }
+
+  if safe_time == 0s {
+    channel = reservation.channel
+    Supply.release(take reservation)
+    return (:cut_off, pulse.read_at_rest(channel))
+  }
+
+  spent = pulse.spend(take reservation, safe_time)
+  if spent.was_interrupted { return (:stopped, spent.reading) }
+  (if safe_time < duration { :cut_off } else { :ran }, spent.reading)
+}
+
 fn run_step(place: Place, duration: Duration, settings: Settings) -> Outcome {
   (headroom, waited) = get_headroom(place, settings.patience)
   (outcome, reading) = match take headroom {
-    some(reservation) => {
-      spent = pulse.spend(take reservation, duration)
-      (if spent.was_interrupted { Outcome.stopped } else { Outcome.ran }, spent.reading)
-    }
+    some(reservation) => deliver(take reservation, duration, settings.cutoff)
     none => (
       if tasks.is_canceled() { Outcome.stopped } else { Outcome.skipped },
       pulse.read_at_rest(place.channel),
@@ -86,6 +107,7 @@ fn run_step(place: Place, duration: Duration, settings: Settings) -> Outcome {
   match outcome {
     :ran => {}
     :skipped => log(place, :skipped, waited)
+    :cut_off => log(place, :cut_off, waited)
     :stopped => log(place, :stopped, waited)
   }
 
@@ -105,6 +127,7 @@ pub fn run(channel: Channel, steps: [Step], settings: Settings) -> Summary {
     match outcome {
       :ran => summary.ran += 1
       :skipped => summary.skipped += 1
+      :cut_off => return Summary { ..summary, ending: :cut_off }
       :stopped => return Summary { ..summary, ending: :stopped }
     }
   }

@@ -90,6 +90,24 @@ test "back-to-back pulses don't keep a waiting channel out" {
   expect trace_of(1) == ["ran 0-10", "ran 20-25"]
 }
 
+test "a channel that reaches the cutoff partway through a pulse frees its current at once" {
+  sim.set_max_delay(0ms)
+  programs = [steps([(1000, 500), (10, 5)]), steps([(0, 10), (100, 5)])]
+  summaries = run_all(programs, Settings { patience: 1s, cutoff: 60 })
+
+  // The cell reaches 60 mV after 69.3 ms, and a test's clock rounds waits up.
+  expect summaries == [Summary { ending: :cut_off }, Summary { ran: 2 }]
+  expect trace_of(0) == ["cut_off 0-70"] and log_of(0) == ["cut_off 70"]
+  expect trace_of(1) == ["ran 0-10", "ran 70-75"]
+}
+
+test "a pulse that would begin past the cutoff is released unspent" {
+  summary = run(0, steps([(-1000, 500)]), Settings { patience: 1s, cutoff: 9 })
+  expect summary == Summary { ending: :cut_off }
+  expect Cells.switch_on never called
+  expect_nothing_left()
+}
+
 // These sizes make pulses compete, fill the supply exactly, exceed it and end at the same time.
 type Hundreds = Int where -11 <= it <= 11
 type Ticks = Int where 1 <= it <= 4
@@ -199,6 +217,21 @@ test "a channel that fails at any write leaves nothing reserved, and the others 
   for channel, summary in summaries {
     if summary.ending is :write_failed(_) { continue }
     expect_full_record(channel, programs[channel], 50ms, summary)
+  }
+}
+
+test "channels that are cut off leave nothing reserved, and the others finish" {
+  programs = crowded()
+  cutoff = each(5, 12, 20)
+  summaries = always(is_within_budget, () => {
+    simulate(only: [], () => run_all(programs, Settings { patience: 1h, cutoff }))
+  })
+
+  expect_nothing_left()
+  expect summaries.any(summary => summary.ending is :cut_off)
+  for channel, summary in summaries {
+    if summary.ending is :cut_off { continue }
+    expect_full_record(channel, programs[channel], 1h, summary)
   }
 }
 

@@ -1,7 +1,7 @@
 import cli
 import io
 import system
-import ./cells { Cells, Rack }
+import ./cells { Cells, Millivolts, Rack }
 import ./channel { Settings, Summary }
 import ./output { NotEmpty, Output }
 import ./program { Step }
@@ -18,10 +18,14 @@ data Options {
   limit: Microamps,         // the most current that the supply can give
   out: cli.File,            // a new or empty folder for the traces and the log
   patience: Patience = 1s,  // how long a pulse waits for headroom before it's skipped
+  cutoff: Millivolts?,      // end a channel whose cell passes this potential, of either sign
 }
 
 Options is cli.Cli {
-  programs as "PROGRAM", limit as "--limit MICROAMPS", out as "--out FOLDER"
+  programs as "PROGRAM",
+  limit as "--limit MICROAMPS",
+  out as "--out FOLDER",
+  cutoff as "--cutoff MILLIVOLTS"
 }
 
 type ProgramFiles = List<cli.File>
@@ -29,6 +33,7 @@ type ProgramFiles = List<cli.File>
 
 type Patience = Duration where it >= 0s, "can't be negative"
 
+const channel_cut_off: u8 = 1
 const bad_input: u8 = 2
 const lost_output: u8 = 3
 
@@ -63,8 +68,10 @@ fn report_channels(summaries: [Summary]) -> u8 {
   for index, summary in summaries {
     name = "channel {index + 1}"
     Console.print("{name}: {summary.ran} ran, {summary.skipped} skipped, {summary.ending.text()}")
-    if summary.ending is :write_failed(message) {
-      exit_code = report(lost_output, "{name}: {message}")
+    match summary.ending {
+      :finished | :stopped => {}
+      :cut_off => exit_code = max(exit_code, channel_cut_off)
+      :write_failed(message) => exit_code = report(lost_output, "{name}: {message}")
     }
   }
 
@@ -79,7 +86,7 @@ fn run(options: Options) -> u8 {
   summaries = with Supply = Ledger.new(options.limit),
       Cells = Rack.new(Clock.monotonic()),
       Recorder = files {
-    channel.run_all(programs, Settings { patience: options.patience })
+    channel.run_all(programs, Settings { patience: options.patience, cutoff: options.cutoff })
   }
 
   exit_code = report_channels(summaries)

@@ -47,6 +47,17 @@ test "with more patience, the same pulse runs" with scenarios {
   })
 }
 
+test "a channel that's cut off ends alone, and the exit code says so" with scenarios {
+  with_tool(() => {
+    expect run_command("--limit 1000 --cutoff 60 --out out long.csv short.csv") == CommandResult {
+      exit_code: 1,
+      stdout: "channel 1: 0 ran, 0 skipped, cut off\nchannel 2: 3 ran, 0 skipped, finished\n",
+    }
+
+    expect log_events() == ["1 1 cut_off 600 0"]
+  })
+}
+
 test "a bad program stops the run before it writes anything" with scenarios {
   with_tool(() => {
     expect run_command("--limit 1000 --out out long.csv bad.csv")

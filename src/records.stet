@@ -6,11 +6,11 @@ import ./supply { Channel, Current, Microamps }
 // A step of one channel's program. `number` counts from 1.
 pub data Place { channel: Channel, number: Int, requested: Current }
 
-pub type Outcome = ran | skipped | stopped
+pub type Outcome = ran | skipped | cut_off | stopped
 
 pub data TraceRow { place: Place, outcome: Outcome, waited: Duration, reading: Reading }
 
-pub type EventKind = waiting | granted | skipped | stopped
+pub type EventKind = waiting | granted | skipped | cut_off | stopped
 
 pub data Event {
   at: MonotonicTime,

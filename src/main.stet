@@ -1,5 +1,6 @@
 import cli
 import io
+import sockets
 import system
 import ./cells { Cells, Millivolts, Rack }
 import ./channel { Settings, Summary }
@@ -90,7 +91,7 @@ fn run(options: Options) -> u8 {
   }
 
   exit_code = report_channels(summaries)
-  files.sync() catch e {
+  as_cleanup(() => files.sync()) catch e {
     fail Failure { exit_code: lost_output, message: e.unquoted() }
   }
 
@@ -99,5 +100,10 @@ fn run(options: Options) -> u8 {
 
 fn main() -> u8 {
   options = cli.read<Options>("current-budget") catch e { return cli.report(e) }
-  run(options) catch failure { report(failure.exit_code, failure.message) }
+  (exit_code, received) = sockets.until_signal([:int, :term, :hup], 5s, () => {
+    run(options) catch failure { report(failure.exit_code, failure.message) }
+  })
+
+  if received is some(signal) { Signals.exit_with_signal(signal) }
+  exit_code
 }

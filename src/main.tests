@@ -58,6 +58,20 @@ test "a channel that's cut off ends alone, and the exit code says so" with scena
   })
 }
 
+test "Ctrl-C stops a pulse and a wait, and records both" with scenarios {
+  with_tool(() => {
+    process = start_command("--limit 1000 --patience 1h --out out long.csv short.csv")
+    wait(3s)
+    process.signal(:int)
+    expect process.wait_for_exit(1s) == 130
+    expect process.stdout()
+      == "channel 1: 0 ran, 0 skipped, stopped\nchannel 2: 1 ran, 0 skipped, stopped\n"
+    expect columns("out/channel-1.csv", [0, 1, 3]) == ["1 stopped 600"]
+    expect columns("out/channel-2.csv", [0, 1, 3]) == ["1 ran 0", "2 stopped 0"]
+    expect columns("out/log.csv", [1, 3]).sorted() == ["1 stopped", "2 stopped", "2 waiting"]
+  })
+}
+
 test "a bad program stops the run before it writes anything" with scenarios {
   with_tool(() => {
     expect run_command("--limit 1000 --out out long.csv bad.csv")

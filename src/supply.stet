@@ -121,6 +121,7 @@ pub fn Ledger.is_waiting(self, channel: Channel) -> Bool {
 // Puts a request that was just refused at the end of the line.
 pub fn Ledger.join_line(edit self, channel: Channel, current: Current) -> Ticket {
   require not fits(current.abs(), @total, @limit), not @is_waiting(channel)
+  claim result.channel == channel and result.current == current
   claim @line == old @line + [Request { channel, amount: current.abs() }]
   claim @held == old @held
 
@@ -132,6 +133,10 @@ pub fn Ledger.join_line(edit self, channel: Channel, current: Current) -> Ticket
 pub fn Ledger.leave_line(edit self, take ticket: Ticket) -> Reservation? {
   require @is_waiting(ticket.channel) or ticket.current.abs() <= @held[ticket.channel]
   claim (result is none) == (old self).is_waiting(old ticket.channel)
+  claim if result is some(reservation) {
+    reservation.channel == old ticket.channel and reservation.current == old ticket.current
+  }
+
   claim @line == (old @line).filter(request => request.channel != old ticket.channel)
   claim @held == old @held
 

@@ -26,6 +26,7 @@ pub data Request { channel: Channel, amount: Microamps }
 // Wakes the channels that are in line, when a request has been granted.
 pub const granted = tasks.Notify.new()
 
+// allow(slow-guard): the line holds at most one request for each channel
 pub shared port Supply = Ledger {
   try_reserve,
   release,

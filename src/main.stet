@@ -18,7 +18,7 @@ data Options {
   programs: ProgramFiles,   // a CSV file for each channel, with current_ua and duration_ms
   limit: Microamps,         // the most current that the supply can give
   out: cli.File,            // a new or empty folder for the traces and the log
-  patience: Patience = 1s,  // how long a pulse waits for headroom before it's skipped
+  patience: Duration = 1s,  // how long a pulse waits for headroom before it's skipped
   cutoff: Millivolts?,      // end a channel whose cell passes this potential, of either sign
 }
 
@@ -31,8 +31,6 @@ Options is cli.Cli {
 
 type ProgramFiles = List<cli.File>
   where 1 <= it.size <= supply.channel_count, "must be one to eight files"
-
-type Patience = Duration where it >= 0s, "can't be negative"
 
 const channel_cut_off: u8 = 1
 const bad_input: u8 = 2

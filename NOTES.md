@@ -17,3 +17,23 @@
 5. A release never takes the total below zero.
 6. A pulse is skipped only once its channel's patience has run out, and every wait and skip is
    logged.
+
+## Other rules
+- A pulse reserves the size of its current, whatever its sign. Opposite pulses don't cancel.
+- Released current goes to the oldest waiting requests that fit, before any channel can ask again.
+- A pulse that's larger than the whole supply waits and is skipped like any other.
+- A skipped pulse's duration isn't waited out: the next step begins at once. Its trace row starts
+  and ends at the time when the channel gave up.
+- A grant that comes just after patience runs out, but before the channel has given up, is used.
+- A pulse lasts at least its duration. The traces give measured times, which run a little late, and
+  the lateness adds up over a program.
+- Each cell is 10 Ω in series with 100 Ω and 1 mF in parallel, and starts at 0 mV.
+- With `--cutoff`, a pulse ends when its cell's potential reaches the cutoff, or doesn't begin if it
+  would start past it. That channel ends there, and the others go on.
+- A failed write ends only the channel that made it. Rows are written as they happen, so a run
+  that's killed leaves what it had done.
+- Ctrl-C, TERM or HUP switches every cell off, records each unfinished channel's step as `stopped`,
+  and ends the program by that signal.
+- Every program is read before anything runs or is written, so a mistake in one stops the whole run.
+- A program's columns are found by name. Other columns and blank rows are ignored. A duration is at
+  least 1 ms.

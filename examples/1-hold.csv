@@ -1,0 +1,2 @@
+current_ua,duration_ms
+400,1500

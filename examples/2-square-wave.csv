@@ -1,0 +1,7 @@
+current_ua,duration_ms
+200,200
+-200,200
+200,200
+-200,200
+200,200
+-200,200

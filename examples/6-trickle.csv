@@ -1,0 +1,2 @@
+current_ua,duration_ms
+20,2000

@@ -1,0 +1,3 @@
+current_ua,duration_ms
+0,1600
+500,300

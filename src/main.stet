@@ -13,6 +13,19 @@ import ./supply { Ledger, Microamps, Supply }
 // A cell draws current only in a pulse that a reservation has paid for.
 claim never uses Cells.switch_on except [pulse.spend]
 
+// There's one supply, and its limit is the one that the user gave.
+claim before Ledger.new(limit) {
+  not Ledger.new called
+    and any cli.read<Options>(_, _, _, _, _) returned options { limit == options.limit }
+}
+
+// The channels run with the user's patience and cutoff.
+claim before channel.run_all(_, settings) {
+  any cli.read<Options>(_, _, _, _, _) returned options {
+    settings.patience == options.patience and settings.cutoff == options.cutoff
+  }
+}
+
 // Runs up to eight pulse programs at once on model cells that share one supply.
 data Options {
   programs: ProgramFiles,   // a CSV file for each channel, with current_ua and duration_ms

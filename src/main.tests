@@ -1,7 +1,7 @@
 // These tests run the real main on a simulated machine.
 import sim
 import server/scenarios {
-  CommandResult, read_file, run_command, set_disk_fault, start_command, wait,
+  CommandResult, read_file, run_command, set_disk_fault, start_command, wait, write_file,
 }
 
 const files: List<(Str, [u8])> = [
@@ -37,6 +37,25 @@ test "a pulse that can't get headroom in time is skipped and logged" with scenar
     expect columns("out/channel-1.csv", [0, 1, 2, 3, 7, 8]) == ["1 ran 600 600 6.000 66.000"]
     expect columns("out/channel-2.csv", [0, 1, 2, 3])
       == ["1 ran 0 0", "2 skipped -500 0", "3 ran 400 400"]
+  })
+}
+
+test "a pulse may use all of --limit, and not a microamp more" with scenarios {
+  limit = each(0, 1, 999, 1001, 65_536, 999_999, 5_000_000_000, Int.max_value() - 1)
+  with_tool(() => {
+    write_file("edge.csv", "current_ua,duration_ms\n{limit},1\n{limit + 1},1\n{-limit},1\n")
+    expect run_command("--limit {limit} --out out edge.csv").exit_code == 0
+    expect columns("out/channel-1.csv", [1, 3]) == ["ran {limit}", "skipped 0", "ran {-limit}"]
+  })
+}
+
+test "a pulse waits for --patience, which is a second by default" with scenarios {
+  (option, waited_ms) = each(("", "1000.000"), ("--patience 250ms", "250.000"))
+  with_tool(() => {
+    sim.set_max_delay(0ms)
+    expect run_command("--limit 500 {option} --out out long.csv").exit_code == 0
+    expect columns("out/channel-1.csv", [1, 4]) == ["skipped {waited_ms}"]
+    expect columns("out/log.csv", [3, 5]) == ["waiting 0.000", "skipped {waited_ms}"]
   })
 }
 

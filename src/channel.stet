@@ -95,6 +95,26 @@ fn deliver(
 }
 
 fn run_step(place: Place, duration: Duration, settings: Settings) -> Outcome {
+  // A step asks for its own current, on its own channel, whether or not it has to wait.
+  claim before Supply.try_reserve(channel, current) {
+    channel == place.channel and current == place.requested
+  }
+
+  claim before Supply.join_line(channel, current) {
+    channel == place.channel and current == place.requested
+  }
+
+  // That's also the current that the cell draws, in the step's only pulse.
+  claim before Cells.switch_on(paid, _) {
+    if supply.answered_as_asked() {
+      paid.channel == place.channel and paid.current == place.requested
+    }
+  }
+
+  claim Cells.switch_on.calls.size <= 1
+  claim if succeeds and result is :ran { pulse.spend(duration: duration) called }
+  claim if succeeds and result is :skipped { Cells.switch_on never called }
+
   (headroom, waited) = get_headroom(place, settings.patience)
   (outcome, reading) = match take headroom {
     some(reservation) => deliver(take reservation, duration, settings.cutoff)
@@ -117,6 +137,18 @@ fn run_step(place: Place, duration: Duration, settings: Settings) -> Outcome {
 
 // A failure ends only this channel, so it's returned in the summary.
 pub fn run(channel: Channel, steps: [Step], settings: Settings) -> Summary {
+  // The steps are taken in order, as the program gives them, and a channel that finishes has taken
+  // them all.
+  claim before run_step(place, duration, used) {
+    done = run_step.calls.size
+    done < steps.size
+      and place == Place { channel, number: done + 1, requested: steps[done].current }
+      and duration == steps[done].duration()
+      and used == settings
+  }
+
+  claim if result.ending is :finished { run_step.calls.size == steps.size }
+
   var summary = Summary {}
   for index, step in steps {
     place = Place { channel, number: index + 1, requested: step.current }
@@ -138,5 +170,10 @@ pub fn run(channel: Channel, steps: [Step], settings: Settings) -> Summary {
 pub type Programs = List<List<Step>> where it.size <= supply.channel_count
 
 pub fn run_all(programs: Programs, settings: Settings) -> List<Summary> {
+  // A channel runs its own program.
+  claim before run(channel, steps, used) {
+    channel < programs.size and steps == programs[channel] and used == settings
+  }
+
   tasks.map_index(programs.size, channel => run(channel, programs[channel], settings))
 }

@@ -1,7 +1,7 @@
 import io
 import sim
 import ./cells { Cells, Rack }
-import ./supply { Ledger }
+import ./supply { Current, Ledger }
 
 shared type FakeRecorder {
   start: MonotonicTime,
@@ -70,6 +70,13 @@ test "a channel waits until there's headroom" {
   _ = run_exactly([steps([(600, 50)]), steps([(0, 10), (-401, 20)])], 100ms)
   expect trace_of(1) == ["ran 0-10", "ran 50-70"]
   expect log_of(1) == ["waiting 10", "granted 50"]
+}
+
+test "a step of any size draws its own current, with or without a wait" (current: Current) {
+  program = steps([(current, 10)])
+  _ = with Supply = Ledger.new(current.abs()) { run_exactly([program, program], 1s) }
+  expect Recorder.rows.map(row => row.reading.drawn) == [current, current]
+  expect Recorder.rows.count(row => row.waited > 0s) == if current == 0 { 0 } else { 1 }
 }
 
 test "a pulse is skipped when patience runs out, and the program goes on" {

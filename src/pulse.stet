@@ -20,6 +20,11 @@ pub fn spend(take reservation: Reservation, duration: Duration) -> Pulse {
     paid.channel == reservation.channel and paid.current == reservation.current
   }
 
+  // The cell stays on for the whole duration, unless the pulse is reported as interrupted.
+  claim before Timer.sleep(time) { time == duration and Cells.switch_on called }
+  claim before Cells.switch_off(_, _) { Timer.sleep called }
+  claim result.was_interrupted == (not Timer.sleep returned :woke)
+
   // No other channel gets this current until the cell has stopped drawing it.
   claim before Supply.release(_) {
     Cells.switch_on called

@@ -19,7 +19,7 @@ pub unique type Reservation {
 } must finish
 
 // A channel's place in the line for headroom.
-pub unique type Ticket { channel: Channel, current: Current } must finish
+pub unique type Ticket { pub readonly channel: Channel, pub readonly current: Current } must finish
 
 pub data Request { channel: Channel, amount: Microamps }
 
@@ -35,6 +35,22 @@ pub shared port Supply = Ledger {
   leave_line,
   reserved,
   reserved_by,
+}
+
+// Each reservation or ticket so far was for the channel and the current that were asked for. The
+// Ledger's methods prove this, but a port doesn't pass their claims on to its callers.
+pub spec fn answered_as_asked() -> Bool {
+  (every Supply.try_reserve(channel, current) returned answer {
+    if answer is some(given) { given.channel == channel and given.current == current }
+  })
+    and (every Supply.join_line(channel, current) returned ticket {
+      ticket.channel == channel and ticket.current == current
+    })
+    and every Supply.leave_line(ticket) returned answer {
+      if answer is some(given) {
+        given.channel == ticket.channel and given.current == ticket.current
+      }
+    }
 }
 
 pub type Ledger {

@@ -1,7 +1,8 @@
+import cores
 import io
 import sim
 import ./cells { Cells, Rack }
-import ./supply { Current, Ledger }
+import ./supply { Current, Ledger, Microamps }
 
 shared type FakeRecorder {
   start: MonotonicTime,
@@ -260,5 +261,43 @@ test "a run that's stopped at any time leaves nothing reserved, and skips nothin
     } else {
       expect_full_record(channel, crowded()[channel], 50ms, summary)
     }
+  }
+}
+
+// Tasks on one core switch only at a wait, so only threads can get between two calls of the supply.
+locked type LockedLedger { ledger: Ledger }
+
+LockedLedger is Supply {
+  fn try_reserve(edit self, channel: Channel, current: Current) -> Reservation? {
+    @ledger.try_reserve(channel, current)
+  }
+
+  fn release(edit self, take reservation: Reservation) { @ledger.release(take reservation) }
+
+  fn join_line(edit self, channel: Channel, current: Current) -> Ticket {
+    @ledger.join_line(channel, current)
+  }
+
+  fn leave_line(edit self, take ticket: Ticket) -> Reservation? { @ledger.leave_line(take ticket) }
+  fn is_waiting(self, channel: Channel) -> Bool { @ledger.is_waiting(channel) }
+  fn reserved(self) -> Microamps { @ledger.reserved() }
+  fn reserved_by(self, channel: Channel) -> Microamps { @ledger.reserved_by(channel) }
+}
+
+fn ask_and_give_back(channel: Channel) {
+  match ask(Place { channel, number: 1, requested: limit }) {
+    :granted(reservation) => Supply.release(take reservation)
+    :in_line(ticket) => if take Supply.leave_line(take ticket) is some(reservation) {
+      Supply.release(take reservation)
+    }
+  }
+}
+
+test "even from another thread, no release comes between a refusal and joining the line" {
+  channels: List<Channel> = [0, 1, 2]
+  with Supply = LockedLedger { ledger: Ledger.new(limit) } {
+    // `join_line` panics if the request fits by then.
+    _ = simulate(only: [], () => cores.map(channels, channel => ask_and_give_back(channel)))
+    expect_nothing_left()
   }
 }

@@ -46,12 +46,23 @@ pub type Rack { cells: [Cell; channel_count] }
 
 pub fn Rack.new(now: MonotonicTime) -> Rack { Rack { cells: [Cell { since: now }; channel_count] } }
 
+// This channel's cell goes on from the charge that it has by `now`, and the others are untouched.
+spec fn keeps_charge(before: Rack, after: Rack, channel: Channel, now: MonotonicTime) -> Bool {
+  after.cells[channel].since == now
+    and identical(after.cells[channel].layer_mv, before.cells[channel].layer_mv_at(now))
+    and every other: Channel {
+      if other != channel { identical(after.cells[other], before.cells[other]) }
+    }
+}
+
 // The channel and the current come from the reservation, so a pulse can't ask for any others.
 pub fn Rack.switch_on(edit self, reservation: Reservation, now: MonotonicTime) {
   claim every each: Channel {
     @current(each)
       == if each == reservation.channel { reservation.current } else { (old self).current(each) }
   }
+
+  claim keeps_charge(old self, self, reservation.channel, now)
 
   @cells[reservation.channel] = @cells[reservation.channel].switched_to(reservation.current, now)
 }
@@ -60,6 +71,8 @@ pub fn Rack.switch_off(edit self, channel: Channel, now: MonotonicTime) {
   claim every each: Channel {
     @current(each) == if each == channel { 0 } else { (old self).current(each) }
   }
+
+  claim keeps_charge(old self, self, channel, now)
 
   @cells[channel] = @cells[channel].switched_to(0, now)
 }

@@ -94,6 +94,11 @@ fn deliver(
   (if safe_time < duration { :cut_off } else { :ran }, spent.reading)
 }
 
+// A pulse takes its channel from its reservation, so this relies on the supply's answers.
+spec fn is_own(channel: Channel, place: Place) -> Bool {
+  if supply.answered_as_asked() { channel == place.channel }
+}
+
 fn run_step(place: Place, duration: Duration, settings: Settings) -> Outcome {
   // A step asks for its own current, on its own channel, whether or not it has to wait.
   claim before Supply.try_reserve(channel, current) {
@@ -114,6 +119,11 @@ fn run_step(place: Place, duration: Duration, settings: Settings) -> Outcome {
   claim Cells.switch_on.calls.size <= 1
   claim if succeeds and result is :ran { pulse.spend(duration: duration) called }
   claim if succeeds and result is :skipped { Cells.switch_on never called }
+
+  // It reads and switches off only its own cell.
+  claim before Cells.potential_mv(channel, _) { is_own(channel, place) }
+  claim before Cells.current(channel) { is_own(channel, place) }
+  claim before Cells.switch_off(channel, _) { is_own(channel, place) }
 
   (headroom, waited) = get_headroom(place, settings.patience)
   (outcome, reading) = match take headroom {

@@ -198,6 +198,72 @@ test "by the traces alone, the supply is never overdrawn and nobody waits for sp
   }
 }
 
+// A cell as NOTES.md describes it, worked out by adding up its charge in small steps.
+type PlainCell { layer_volts: F64 = 0.0 }
+
+fn PlainCell.pass(edit self, microamps: Int, time: Duration) {
+  amps = F64(microamps) / 1e6
+  for _ in 0..time.ms() * 20 {
+    @layer_volts += (amps - @layer_volts / 100.0) * 50e-6 / 0.001
+  }
+}
+
+fn PlainCell.mv(self, microamps: Int) -> F64 {
+  (@layer_volts + F64(microamps) / 1e6 * 10.0) * 1000.0
+}
+
+const plain_cell_error_mv = 0.05
+
+// Follows one channel's trace on a plain cell, through its pulses and the gaps between them.
+fn expect_plain_potentials(channel: Channel, cutoff: Millivolts?) {
+  edge = if cutoff is some(mv) { F64(mv) } else { F64.infinity() }
+  var cell = PlainCell {}, now = Recorder.start
+  for row in Recorder.rows.filter(row => row.place.channel == channel) {
+    reading = row.reading
+    cell.pass(0, reading.start - now)
+    expect (reading.start_mv - cell.mv(reading.drawn)).abs() < plain_cell_error_mv
+
+    // A test's clock rounds waits up, so a pulse may pass the cutoff in its last millisecond.
+    for _ in 0..(reading.end - reading.start).ms() {
+      expect cell.mv(reading.drawn).abs() < edge + plain_cell_error_mv
+      cell.pass(reading.drawn, 1ms)
+    }
+
+    expect (reading.end_mv - cell.mv(reading.drawn)).abs() < plain_cell_error_mv
+    if row.outcome is :ran {
+      expect cell.mv(reading.drawn).abs() < edge + plain_cell_error_mv
+    }
+
+    if row.outcome is :cut_off {
+      expect cell.mv(row.place.requested).abs() > edge - plain_cell_error_mv
+    }
+
+    now = reading.end
+  }
+}
+
+type LowCutoff = Int where 1 <= it <= 50
+
+test "each trace follows its own cell from step to step, and is cut off just at the cutoff" (
+  plans: [Plan; 8],
+  patience_ticks: PatienceTicks,
+  cutoff: LowCutoff?,
+) {
+  sim.set_max_delay(0ms)
+  _ = run_all(programs_from(plans), Settings { patience: 1ms * patience_ticks * tick_ms, cutoff })
+  for channel in 0..8 { expect_plain_potentials(channel, cutoff) }
+}
+
+test "a cell keeps its charge through a skip, and so reaches the cutoff sooner" {
+  sim.set_max_delay(0ms)
+  programs = [steps([(0, 5)]), steps([(1000, 50), (limit + 1, 5), (1000, 50)])]
+  _ = run_all(programs, Settings { patience: 10ms, cutoff: 60 })
+
+  // The last pulse begins at 45.6 mV, and needs 25.3 ms. On a fresh cell it would need 69.3 ms.
+  expect trace_of(1) == ["ran 0-50", "skipped 60-60", "cut_off 60-86"]
+  expect_plain_potentials(1, 60)
+}
+
 test "in any order of tasks, the budget holds and every step is recorded" (
   patience_ticks: PatienceTicks,
 ) {

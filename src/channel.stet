@@ -99,6 +99,10 @@ spec fn is_own(channel: Channel, place: Place) -> Bool {
   if supply.answered_as_asked() { channel == place.channel }
 }
 
+spec fn was_logged(kind: EventKind, waited: Duration) -> Bool {
+  any Recorder.log(event) returned _ { event.kind == kind and event.waited == waited }
+}
+
 fn run_step(place: Place, duration: Duration, settings: Settings) -> Outcome {
   // A step asks for its own current, on its own channel, whether or not it has to wait.
   claim before Supply.try_reserve(channel, current) {
@@ -124,6 +128,27 @@ fn run_step(place: Place, duration: Duration, settings: Settings) -> Outcome {
   claim before Cells.potential_mv(channel, _) { is_own(channel, place) }
   claim before Cells.current(channel) { is_own(channel, place) }
   claim before Cells.switch_off(channel, _) { is_own(channel, place) }
+
+  // A step that ends has one row in the trace. By then its wait, its grant and any early end are in
+  // the log, with the same waiting time as in the trace.
+  claim if succeeds { Recorder.trace.calls.size == 1 }
+  claim if succeeds {
+    every Recorder.trace(row) returned _ { row.outcome == result }
+  }
+
+  claim before Recorder.log(event) { event.place == place }
+  claim before Recorder.trace(row) {
+    row.place == place
+      and (not Supply.join_line called or was_logged(:waiting, 0s))
+      and match row.outcome {
+        :ran => not Supply.join_line called or was_logged(:granted, row.waited)
+        :skipped => was_logged(:skipped, row.waited)
+        :cut_off => was_logged(:cut_off, row.waited)
+        :stopped => was_logged(:stopped, row.waited)
+      }
+  }
+
+  claim if succeeds { Recorder.log never failed and Recorder.trace never failed }
 
   (headroom, waited) = get_headroom(place, settings.patience)
   (outcome, reading) = match take headroom {

@@ -157,7 +157,8 @@ fn expect_full_record(channel: Channel, program: [Step], patience: Duration, sum
   for index, row in rows {
     step = program[index]
     expect row.place == Place { channel, number: index + 1, requested: step.current }
-    kinds = Recorder.events.filter(event => event.place == row.place).map(event => event.kind)
+    events = Recorder.events.filter(event => event.place == row.place)
+    kinds = events.map(event => event.kind)
     if row.outcome is :ran {
       expect row.reading.drawn == step.current
       expect row.reading.end - row.reading.start >= 1ms * step.duration_ms
@@ -165,6 +166,11 @@ fn expect_full_record(channel: Channel, program: [Step], patience: Duration, sum
     } else {
       expect row.outcome is :skipped and row.reading.drawn == 0 and row.waited >= patience
       expect kinds == [:waiting, :skipped]
+    }
+
+    if events is [began, ended] {
+      expect began.waited == 0s and ended.waited == row.waited
+      expect ended.at - began.at == row.waited
     }
   }
 }

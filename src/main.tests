@@ -66,6 +66,17 @@ test "with more patience, the same pulse runs" with scenarios {
   })
 }
 
+test "the log and the trace say how long a granted pulse waited" with scenarios {
+  with_tool(() => {
+    sim.set_max_delay(0ms)
+    expect run_command("--limit 1000 --patience 10s --out out long.csv short.csv").exit_code == 0
+    expect columns("out/log.csv", [0, 3, 5])
+      == ["1000.000 waiting 0.000", "5000.000 granted 4000.000"]
+    expect columns("out/channel-2.csv", [4, 5])
+      == ["0.000 0.000", "4000.000 5000.000", "0.000 6000.000"]
+  })
+}
+
 test "a channel that's cut off ends alone, and the exit code says so" with scenarios {
   with_tool(() => {
     expect run_command("--limit 1000 --cutoff 60 --out out long.csv short.csv") == CommandResult {

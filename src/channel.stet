@@ -36,6 +36,9 @@ fn log(place: Place, kind: EventKind, waited: Duration) {
   Recorder.log(Event { at, place, kind, waited, supply_reserved: Supply.reserved() })
 }
 
+// A claim can ask what this returned, but can't ask that of `tasks.is_canceled`.
+fn is_stopping() -> Bool { tasks.is_canceled() }
+
 // Returns the reservation, unless patience runs out or the run is stopped, and how long it waited.
 fn wait_in_line(take ticket: Ticket, place: Place, patience: Duration) -> (Reservation?, Duration) {
   since = Clock.monotonic()
@@ -49,7 +52,7 @@ fn wait_in_line(take ticket: Ticket, place: Place, patience: Duration) -> (Reser
   waited = Clock.monotonic() - since
   reservation = Supply.leave_line(take ticket) else return (none, waited)
 
-  if tasks.is_canceled() {
+  if is_stopping() {
     Supply.release(take reservation)
     return (none, waited)
   }
@@ -124,6 +127,13 @@ fn run_step(place: Place, duration: Duration, settings: Settings) -> Outcome {
   claim if succeeds and result is :ran { pulse.spend(duration: duration) called }
   claim if succeeds and result is :skipped { Cells.switch_on never called }
 
+  // Unless the run is being stopped, a step that's given current isn't skipped, however late the
+  // grant comes.
+  claim if succeeds and result is :skipped {
+    is_stopping returned true
+      or not (Supply.try_reserve returned some(_) or Supply.leave_line returned some(_))
+  }
+
   // It reads and switches off only its own cell.
   claim before Cells.potential_mv(channel, _) { is_own(channel, place) }
   claim before Cells.current(channel) { is_own(channel, place) }
@@ -154,7 +164,7 @@ fn run_step(place: Place, duration: Duration, settings: Settings) -> Outcome {
   (outcome, reading) = match take headroom {
     some(reservation) => deliver(take reservation, duration, settings.cutoff)
     none => (
-      if tasks.is_canceled() { Outcome.stopped } else { Outcome.skipped },
+      if is_stopping() { Outcome.stopped } else { Outcome.skipped },
       pulse.read_at_rest(place.channel),
     )
   }

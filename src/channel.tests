@@ -1,3 +1,4 @@
+import clock { FakeClock }
 import cores
 import io
 import sim
@@ -96,6 +97,27 @@ test "back-to-back pulses don't keep a waiting channel out" {
   _ = run_exactly([steps([(limit, 20), (limit, 20)]), steps([(0, 10), (limit, 5)])], 15ms)
   expect trace_of(0) == ["ran 0-20", "ran 25-45"]
   expect trace_of(1) == ["ran 0-10", "ran 20-25"]
+}
+
+// Hides a grant until the channel leaves the line, as if it had come at the last moment.
+type LastMomentSupply {}
+
+LastMomentSupply is Supply {
+  forward try_reserve, release, join_line, leave_line, reserved, reserved_by
+
+  fn is_waiting(self, _channel: Channel) -> Bool { true }
+}
+
+test "a grant that comes just after patience runs out is used" {
+  // Each look at this clock takes a millisecond, so the wait is longer than the patience.
+  summaries = with Supply = LastMomentSupply {}, Clock, FineClock = FakeClock { step: 1 } {
+    run_exactly(List.filled(2, steps([(limit, 10)])), 30ms)
+  }
+
+  expect summaries == List.filled(2, Summary { ran: 1 })
+  expect Recorder.events.map(event => event.kind) == [:waiting, :granted]
+  expect Recorder.events[1].waited > 30ms
+  expect_nothing_left()
 }
 
 test "a channel that reaches the cutoff partway through a pulse frees its current at once" {

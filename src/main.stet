@@ -76,6 +76,15 @@ fn report(exit_code: u8, message: Str) -> u8 {
 
 // Prints a line for each channel, and returns the exit code for the worst ending.
 fn report_channels(summaries: [Summary]) -> u8 {
+  claim result
+    == if summaries.any(summary => summary.ending is :write_failed(_)) {
+      3
+    } else if summaries.any(summary => summary.ending is :cut_off) {
+      1
+    } else {
+      0
+    }
+
   var exit_code: u8 = 0
   for index, summary in summaries {
     name = "channel {index + 1}"
@@ -91,6 +100,13 @@ fn report_channels(summaries: [Summary]) -> u8 {
 }
 
 fn run(options: Options) -> u8 {
+  // The channels' exit code is passed on, and only once the files are safely on the disk.
+  claim if succeeds {
+    last report_channels returned code and code == result and Output.sync returned _
+  }
+
+  claim before Output.sync(_) { channel.run_all returned _ }
+
   // Every program is read first, so that a mistake in one is found before any current flows.
   programs = options.programs.map(file => read_program(file))
   files = create_output(options.out, programs.size)

@@ -1,7 +1,8 @@
 // These tests run the real main on a simulated machine.
 import sim
+import unix { SignalKind }
 import server/scenarios {
-  CommandResult, read_file, run_command, set_disk_fault, start_command, wait, write_file,
+  CommandResult, DiskFault, read_file, run_command, set_disk_fault, start_command, wait, write_file,
 }
 
 const files: List<(Str, [u8])> = [
@@ -88,12 +89,13 @@ test "a channel that's cut off ends alone, and the exit code says so" with scena
   })
 }
 
-test "Ctrl-C stops a pulse and a wait, and records both" with scenarios {
+test "Ctrl-C, TERM or HUP stops a pulse and a wait, and records both" with scenarios {
+  (signal, exit_code) = each((SignalKind.int, 130), (SignalKind.term, 143), (SignalKind.hup, 129))
   with_tool(() => {
     process = start_command("--limit 1000 --patience 1h --out out long.csv short.csv")
     wait(3s)
-    process.signal(:int)
-    expect process.wait_for_exit(1s) == 130
+    process.signal(signal)
+    expect process.wait_for_exit(1s) == exit_code
     expect process.stdout()
       == "channel 1: 0 ran, 0 skipped, stopped\nchannel 2: 1 ran, 0 skipped, stopped\n"
     expect columns("out/channel-1.csv", [0, 1, 3]) == ["1 stopped 600"]
@@ -144,6 +146,43 @@ test "a disk that fills during the run is reported" with scenarios {
     expect process.wait_for_exit(1m) == 3
     expect process.stdout() == "channel 1: 0 ran, 0 skipped, failed to write\n"
     expect process.stderr().starts_with("current-budget: channel 1: \"out/channel-1.csv\": ")
+  })
+}
+
+test "a failed write gives exit code 3, whichever other channel is cut off" with scenarios {
+  (programs, stdout) = each(
+    (
+      "short.csv late.csv",
+      "channel 1: 0 ran, 0 skipped, failed to write\nchannel 2: 1 ran, 0 skipped, cut off\n",
+    ),
+    (
+      "late.csv short.csv",
+      "channel 1: 1 ran, 0 skipped, cut off\nchannel 2: 0 ran, 0 skipped, failed to write\n",
+    ),
+  )
+  with_tool(() => {
+    write_file("late.csv", "current_ua,duration_ms\n0,3000\n600,1000\n")
+    process = start_command("--limit 1000 --cutoff 60 --out out {programs}")
+
+    // The disk is full only while short.csv's first step ends.
+    wait(500ms)
+    set_disk_fault(:full)
+    wait(1500ms)
+    set_disk_fault(:ok)
+
+    expect process.wait_for_exit(1m) == 3
+    expect process.stdout() == stdout
+  })
+}
+
+test "files that can't be created or synced give exit code 3" with scenarios {
+  (delay, fault) = each((0s, DiskFault.full), (1s, DiskFault.error))
+  with_tool(() => {
+    process = start_command("--limit 1000 --out out long.csv")
+    if delay > 0s { wait(delay) }
+    set_disk_fault(fault)
+    expect process.wait_for_exit(1m) == 3
+    expect process.stderr().starts_with("current-budget: out")
   })
 }
 

@@ -116,7 +116,12 @@ fn run_step(place: Place, duration: Duration, settings: Settings) -> Outcome {
     channel == place.channel and current == place.requested
   }
 
-  // That's also the current that the cell draws, in the step's only pulse.
+  // It joins the line at most once, and only after a refusal, as holders.stet assumes.
+  claim before Supply.join_line(_, _) {
+    Supply.try_reserve returned none and not Supply.join_line called
+  }
+
+  // The cell draws the step's own current, in the step's only pulse.
   claim before Cells.switch_on(paid, _) {
     if supply.answered_as_asked() {
       paid.channel == place.channel and paid.current == place.requested

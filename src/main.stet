@@ -13,6 +13,10 @@ import ./supply { Ledger, Microamps, Supply }
 // A cell draws current only in a pulse that a reservation has paid for.
 claim never uses Cells.switch_on except [pulse.spend]
 
+// Current is asked for only by a step, so `run_step`'s claims cover every request.
+claim never uses Supply.try_reserve except [channel.run_step]
+claim never uses Supply.join_line except [channel.run_step]
+
 // There's one supply, and its limit is the one that the user gave.
 claim before Ledger.new(limit) {
   not Ledger.new called

@@ -64,10 +64,12 @@ pub type Ledger {
   claim 0 <= @held.sum() <= @limit
   claim every method { @limit == old @limit }
 
+  claim every channel: Channel { @line.count(request => request.channel == channel) <= 1 }
+
   // Nobody is kept waiting for current that the supply can spare.
   claim every request in @line { @total + request.amount > @limit }
 
-spec fn asked_by(line: [Request], channel: Channel) -> Int {
+pub spec fn asked_by(line: [Request], channel: Channel) -> Int {
   line.sum(request => if request.channel == channel { request.amount } else { 0 })
 }
 
@@ -115,12 +117,18 @@ pub fn Ledger.release(edit self, take reservation: Reservation) {
         - if each == old reservation.channel { (old reservation.current).abs() } else { 0 }
   }
 
+  claim every request in @line { (old @line).has(request) }
+
   Reservation { channel, current } = take reservation
   @held[channel] -= current.abs()
   @total -= current.abs()
 
   waiting = replace(edit @line, [])
-  for request in waiting {
+  for at, request in waiting {
+    invariant every each: Channel {
+      @line.count(kept => kept.channel == each) <= waiting[..at].count(seen => seen.channel == each)
+    }
+
     if fits(request.amount, @total, @limit) {
       @held[request.channel] += request.amount
       @total += request.amount

@@ -73,10 +73,20 @@ pub spec fn asked_by(line: [Request], channel: Channel) -> Int {
   line.sum(request => if request.channel == channel { request.amount } else { 0 })
 }
 
+// The requests that are left if each one that fits in `spare` is granted, oldest first.
+spec fn left_waiting(line: [Request], spare: Int) -> [Request] {
+  newest = line.last() else return []
+  older = line[..line.size - 1]
+  left = left_waiting(older, spare)
+  if asked(older) - asked(left) + newest.amount <= spare { left } else { left + [newest] }
+}
+
+spec fn asked(line: [Request]) -> Int { line.sum(request => request.amount) }
+
 fn fits(amount: Microamps, total: Microamps, limit: Microamps) -> Bool { amount <= limit - total }
 
 pub fn Ledger.new(limit: Microamps) -> Ledger {
-  claim result.limit == limit and result.total == 0
+  claim result.limit == limit and result.total == 0 and result.line.is_empty()
 
   Ledger { limit, held: List.filled(channel_count, 0) }
 }
@@ -118,13 +128,17 @@ pub fn Ledger.release(edit self, take reservation: Reservation) {
   }
 
   claim every request in @line { (old @line).has(request) }
+  claim @line == left_waiting(old @line, @limit - old @total + (old reservation.current).abs())
 
   Reservation { channel, current } = take reservation
   @held[channel] -= current.abs()
   @total -= current.abs()
 
+  spec spare = @limit - @total
   waiting = replace(edit @line, [])
   for at, request in waiting {
+    invariant @line == left_waiting(waiting[..at], spare)
+    invariant @limit - @total == spare - (asked(waiting[..at]) - asked(@line))
     invariant every each: Channel {
       @line.count(kept => kept.channel == each) <= waiting[..at].count(seen => seen.channel == each)
     }
@@ -140,6 +154,8 @@ pub fn Ledger.release(edit self, take reservation: Reservation) {
 }
 
 pub fn Ledger.is_waiting(self, channel: Channel) -> Bool {
+  claim result == any request in @line { request.channel == channel }
+
   @line.any(request => request.channel == channel)
 }
 

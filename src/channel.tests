@@ -138,6 +138,17 @@ test "a pulse that would begin past the cutoff is released unspent" {
   expect_nothing_left()
 }
 
+test "a pulse that's stopped on its way to the cutoff isn't recorded as cut off" {
+  sim.set_max_delay(0ms)
+  summary = tasks.cancel_when(
+    () => run(0, steps([(1000, 500)]), Settings { patience: 1s, cutoff: 60 }),
+    () => sim.sleep(20ms),
+  )
+
+  expect summary == Summary { ending: :stopped }
+  expect trace_of(0) == ["stopped 0-20"]
+}
+
 // These sizes make pulses compete, fill the supply exactly, exceed it and end at the same time.
 type Hundreds = Int where -11 <= it <= 11
 type Ticks = Int where 1 <= it <= 4
@@ -317,6 +328,10 @@ test "a channel that fails at any write leaves nothing reserved, and the others 
   expect_nothing_left()
   expect summaries.count(summary => summary.ending is :write_failed(_)) == Recorder.failures
   for channel, summary in summaries {
+    outcomes = Recorder.rows.filter(row => row.place.channel == channel).map(row => row.outcome)
+    expect summary.ran == outcomes.count(outcome => outcome is :ran)
+    expect summary.skipped == outcomes.count(outcome => outcome is :skipped)
+
     if summary.ending is :write_failed(_) { continue }
     expect_full_record(channel, programs[channel], 50ms, summary)
   }

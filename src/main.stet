@@ -111,6 +111,13 @@ fn run(options: Options) -> u8 {
 
   claim before Output.sync(_) { channel.run_all returned _ }
 
+  // Each file gives one program, which runs just as it was parsed.
+  claim before channel.run_all(programs, _) {
+    programs.size == options.programs.size and every steps in programs {
+      any program.parse(_) returned parsed { parsed == steps }
+    }
+  }
+
   // Every program is read first, so that a mistake in one is found before any current flows.
   programs = options.programs.map(file => read_program(file))
   files = create_output(options.out, programs.size)

@@ -1,7 +1,7 @@
 import sim
 import system { FakeDisk }
 import ./pulse { Reading }
-import ./records { Place }
+import ./records { EventKind, Place }
 
 with Fs, Disk, FileInfo, FileControl = FakeDisk.new()
 
@@ -27,6 +27,13 @@ test "each row goes to its own file, with times from the start of the run" {
   expect io.read_text("out/channel-2.csv")
     == trace_header + "3,ran,-500,-500,1.000,1.500,21.500,-5.000,-14.064\n"
   expect io.read_text("out/log.csv") == log_header + skip_row
+}
+
+test "every kind of event is logged with its waiting time" {
+  kind = each(EventKind.all)
+  output = Output.create("out", 2)
+  output.log(Event { ..skip_in(output), kind })
+  expect io.read_text("out/log.csv") == log_header + "40.250,2,3,{kind.name},-500,30.000,600\n"
 }
 
 test "a folder that holds anything is refused" {

@@ -11,6 +11,15 @@ test "a program has a step for each row that isn't blank" {
   ]
 }
 
+test "any steps that are written out are read back the same" (steps: List<Step>) {
+  rows = steps.map(step => "{step.current},{step.duration_ms}\n")
+  expect parse("current_ua,duration_ms\n" + rows.join("")) == steps
+}
+
+test "a step of any length lasts as long as it says" (more_ms: u32) {
+  expect Step { current: 0, duration_ms: 1 + Int(more_ms) }.duration() == 1ms + 1ms * Int(more_ms)
+}
+
 test "columns are found by name, and other columns are ignored" {
   expect parse("duration_ms, note, current_ua\n20, charge, 500\n")
     == [Step { current: 500, duration_ms: 20 }]

@@ -129,7 +129,10 @@ fn run_step(place: Place, duration: Duration, settings: Settings) -> Outcome {
   }
 
   claim Cells.switch_on.calls.size <= 1
-  claim if succeeds and result is :ran { pulse.spend(duration: duration) called }
+  claim if succeeds and result is :ran {
+    pulse.spend(duration: duration) called and Timer.sleep(duration) returned :woke
+  }
+
   claim if succeeds and result is :skipped { Cells.switch_on never called }
 
   // Unless the run is being stopped, a step that's given current isn't skipped, however late the

@@ -31,7 +31,8 @@
 - With `--cutoff`, a pulse ends when its cell's potential reaches the cutoff, or doesn't begin if it
   would start past it. That channel ends there, and the others go on.
 - A failed write ends only the channel that made it. Rows are written as they happen, so a run
-  that's killed leaves what it had done.
+  that's killed leaves what it had done. The printed counts are of the rows in the trace, so they
+  leave out a step whose row couldn't be written, even if its pulse ran.
 - Ctrl-C, TERM or HUP switches every cell off, records each unfinished channel's step as `stopped`,
   and ends the program by that signal.
 - Every program is read before anything runs or is written, so a mistake in one stops the whole run.

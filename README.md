@@ -26,24 +26,53 @@ The `--out` folder has to be new or empty. It gets:
   a pulse, is cut off or is stopped.
 
 The exit code is 0 if every program reached its end, even with skips. It's 1 if a cell reached
-`--cutoff`, 2 for a mistake in the command or a program, and 3 if some output couldn't be written.
+`--cutoff`, 2 for a mistake in the command or a program, and 3 if some output couldn't be written,
+even if a cell also reached the cutoff.
 
 ## What's proved, and what isn't
 
 **Proved**
+- There's one set of books, and its limit is the `--limit` that was parsed. The channels are given
+  the parsed `--patience` and `--cutoff`.
 - The reserved total is the sum of what the channels hold. It's never over the limit or below zero.
 - A request succeeds exactly when it fits, and no request that fits is left in the waiting line.
-- A release takes only its own reservation off the books.
+- A release takes only its own reservation off the books, and the current goes to the oldest waiting
+  requests that fit.
+- The books cover every reservation that's released or collected after a wait, in any order of calls.
+- A channel takes its program's steps in order, and each step asks for its own current on its own
+  channel. It has at most one pulse, at that current, and counts as run only if its whole duration
+  passed. A skipped step doesn't switch the cell on.
+- A step that's given current isn't skipped, however late the grant comes, unless the run is being
+  stopped.
 - A pulse switches its cell on once, at the reserved current, and switches it off before releasing
   the reservation. Nothing else switches a cell on.
+- Switching a cell on or off keeps its charge and leaves the other cells alone, and a step's readings
+  come from its own cell.
+- Unless a write fails, each step records one trace row, and before that logs its wait and its skip,
+  cutoff or stop. A pulse that waited and then ran logs its grant. The log and the trace agree on how
+  long it waited.
+- The channels' exit code is 3 if any failed to write, or else 1 if any was cut off, or else 0.
 - A reservation can't be copied or forgotten, on any path. The compiler enforces this one.
 
-**Checked at run time**, on every call: the books cover each reservation that's released or
+**Where the proofs stop**
+- A proof can't follow the books from one task to another. So that they cover every reservation is
+  proved in src/holders.stet, of the real books together with all that they've given out. That
+  carries over to a run if a channel has one task, and no release comes between a refusal and
+  joining the line. Those two are only tested.
+- The proofs about a step's pulse and cell assume that each reservation is for the channel and the
+  current that were asked for. That's proved separately, of the books.
+- They end where a row is handed over to be written, and begin once the options and programs have
+  been parsed.
+
+**Also checked at run time**, on every call: the books cover each reservation that's released or
 collected after a wait, and a channel joins the line only once, with a request that doesn't fit.
 
 **Only tested**
 - With all the channels running, what the cells draw stays within what's reserved, and nothing is
   left reserved at the end. Simulations check this through races, failed writes, cutoffs and stops.
-- Patience, the order of the waiting line, waking a channel that was granted current, and that
-  every wait and skip is logged.
-- The cell model, the cutoff, the options, and reading and writing the files.
+- That a wait lasts until patience runs out, that a channel wakes when it's granted current, and
+  that the recorded times and currents are the real ones.
+- The cell's potentials and where the cutoff falls, which are compared with a plain model's over
+  whole runs.
+- Parsing the options and the programs, which file goes to which channel, writing the files,
+  stopping at a signal, and the exit code that the program ends with.

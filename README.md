@@ -38,7 +38,8 @@ even if a cell also reached the cutoff.
 - A request succeeds exactly when it fits, and no request that fits is left in the waiting line.
 - A release takes only its own reservation off the books, and the current goes to the oldest waiting
   requests that fit.
-- The books cover every reservation that's released or collected after a wait, in any order of calls.
+- The books cover every reservation that's released or collected after a wait, in any order of
+  calls.
 - A channel takes its program's steps in order, and each step asks for its own current on its own
   channel. It has at most one pulse, at that current, and counts as run only if its whole duration
   passed. A skipped step doesn't switch the cell on.
@@ -46,11 +47,11 @@ even if a cell also reached the cutoff.
   stopped.
 - A pulse switches its cell on once, at the reserved current, and switches it off before releasing
   the reservation. Nothing else switches a cell on.
-- Switching a cell on or off keeps its charge and leaves the other cells alone, and a step's readings
-  come from its own cell.
+- Switching a cell on or off keeps its charge and leaves the other cells alone, and a step's
+  readings come from its own cell.
 - Unless a write fails, each step records one trace row, and before that logs its wait and its skip,
-  cutoff or stop. A pulse that waited and then ran logs its grant. The log and the trace agree on how
-  long it waited.
+  cutoff or stop. A pulse that waited and then ran logs its grant. The log and the trace agree on
+  how long it waited.
 - The channels' exit code is 3 if any failed to write, or else 1 if any was cut off, or else 0.
 - A reservation can't be copied or forgotten, on any path. The compiler enforces this one.
 

@@ -2,7 +2,8 @@
 import sim
 import unix { SignalKind }
 import server/scenarios {
-  CommandResult, DiskFault, read_file, run_command, set_disk_fault, start_command, wait, write_file,
+  CommandResult, DiskFault, main_host, read_file, run_command, set_disk_fault, start_command, wait,
+  write_file,
 }
 
 const files: List<(Str, [u8])> = [
@@ -86,6 +87,24 @@ test "a channel that's cut off ends alone, and the exit code says so" with scena
     }
 
     expect log_events() == ["1 1 cut_off 600 0"]
+  })
+}
+
+test "a cell that passes the cutoff while its pulse runs late is cut off" with scenarios {
+  with_tool(() => {
+    sim.set_max_delay(0ms)
+
+    // On time, the pulse would end at 55.1 mV.
+    write_file("near.csv", "current_ua,duration_ms\n1000,60\n")
+    process = start_command("--limit 1000 --cutoff 60 --out out near.csv")
+    wait(50ms)
+    main_host().pause(50ms)
+
+    expect process.wait_for_exit(1m) == 1
+    expect process.stdout() == "channel 1: 0 ran, 0 skipped, cut off\n"
+    expect columns("out/channel-1.csv", [1]) == ["cut_off"]
+    expect columns("out/channel-1.csv", [8])[0].to_float() is some(end_mv) and end_mv > 70.0
+    expect log_events() == ["1 1 cut_off 1000 0"]
   })
 }
 

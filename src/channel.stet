@@ -135,6 +135,11 @@ fn run_step(place: Place, duration: Duration, settings: Settings) -> Outcome {
 
   claim if succeeds and result is :skipped { Cells.switch_on never called }
 
+  // No step is recorded as run if it left its cell past the cutoff.
+  claim before Recorder.trace(row) {
+    if row.outcome is :ran and settings.cutoff is some(mv) { row.reading.end_mv.abs() <= F64(mv) }
+  }
+
   // Unless the run is being stopped, a step that's given current isn't skipped, however late the
   // grant comes.
   claim if succeeds and result is :skipped {

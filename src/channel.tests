@@ -293,6 +293,24 @@ test "each trace follows its own cell from step to step, and is cut off just at 
   for channel in 0..8 { expect_plain_potentials(channel, cutoff) }
 }
 
+test "however late the channels wake, each ends at the step in which its cell passes the cutoff" (
+  plans: [Plan; 8],
+  cutoff: LowCutoff,
+) {
+  summaries = simulate(only: [], () => {
+    run_all(programs_from(plans), Settings { patience: 1s, cutoff })
+  })
+
+  for channel, summary in summaries {
+    rows = Recorder.rows.filter(row => row.place.channel == channel)
+    for index, row in rows {
+      if max(row.reading.start_mv.abs(), row.reading.end_mv.abs()) > F64(cutoff) {
+        expect row.outcome is :cut_off and index == rows.size - 1 and summary.ending is :cut_off
+      }
+    }
+  }
+}
+
 test "a cell keeps its charge through a skip, and so reaches the cutoff sooner" {
   sim.set_max_delay(0ms)
   programs = [steps([(0, 5)]), steps([(1000, 50), (limit + 1, 5), (1000, 50)])]

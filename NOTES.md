@@ -29,7 +29,8 @@
   the lateness adds up over a program.
 - Each cell is 10 Ω in series with 100 Ω and 1 mF in parallel, and starts at 0 mV.
 - With `--cutoff`, a pulse ends when its cell's potential reaches the cutoff, or doesn't begin if it
-  would start past it. That channel ends there, and the others go on.
+  would start past it. That channel ends there, and the others go on. A pulse that passes the cutoff
+  only because it ran late is recorded as cut off too.
 - A failed write ends only the channel that made it. Rows are written as they happen, so a run
   that's killed leaves what it had done. The printed counts are of the rows in the trace, so they
   leave out a step whose row couldn't be written, even if its pulse ran.

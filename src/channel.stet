@@ -94,7 +94,10 @@ fn deliver(
 
   spent = pulse.spend(take reservation, safe_time)
   if spent.was_interrupted { return (:stopped, spent.reading) }
-  (if safe_time < duration { :cut_off } else { :ran }, spent.reading)
+
+  // A pulse can end late, and so pass a cutoff that it would have stayed within.
+  is_within_cutoff = if cutoff is some(mv) { spent.reading.end_mv.abs() <= F64(mv) } else { true }
+  (if safe_time == duration and is_within_cutoff { :ran } else { :cut_off }, spent.reading)
 }
 
 // A pulse takes its channel from its reservation, so this relies on the supply's answers.

@@ -111,6 +111,11 @@ fn run(options: Options) -> u8 {
 
   claim before Output.sync(_) { channel.run_all returned _ }
 
+  // Any code but 3 means that the summary was written, and nothing is printed in a way that could
+  // hide a failure.
+  claim if succeeds and result != 3 { io.write_stdout returned _ and io.write_stdout never failed }
+  claim never uses Console.print except [io.write_stdout]
+
   // Each file gives one program, which runs just as it was parsed.
   claim before channel.run_all(programs, _) {
     programs.size == options.programs.size and every steps in programs {

@@ -26,8 +26,8 @@ The `--out` folder has to be new or empty. It gets:
   a pulse, is cut off or is stopped.
 
 The exit code is 0 if every program reached its end, even with skips. It's 1 if a cell reached
-`--cutoff`, 2 for a mistake in the command or a program, and 3 if some output couldn't be written,
-even if a cell also reached the cutoff.
+`--cutoff`, 2 for a mistake in the command or a program, and 3 if a file or the printed summary
+couldn't be written, even if a cell also reached the cutoff.
 
 ## What's proved, and what isn't
 
@@ -52,7 +52,8 @@ even if a cell also reached the cutoff.
 - Unless a write fails, each step records one trace row, and before that logs its wait and its skip,
   cutoff or stop. A pulse that waited and then ran logs its grant. The log and the trace agree on
   how long it waited.
-- The channels' exit code is 3 if any failed to write, or else 1 if any was cut off, or else 0.
+- The channels' exit code is 3 if any failed to write or the summary couldn't be printed, or else 1
+  if any was cut off, or else 0.
 - A reservation can't be copied or forgotten, on any path. The compiler enforces this one.
 
 **Where the proofs stop**

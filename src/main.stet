@@ -78,10 +78,20 @@ fn report(exit_code: u8, message: Str) -> u8 {
   io.report(exit_code, "current-budget: {system.unquoted_line(message)}")
 }
 
+fn print_counts(summaries: [Summary]) {
+  var text = ""
+  for index, summary in summaries {
+    counts = "{summary.ran} ran, {summary.skipped} skipped"
+    text.add("channel {index + 1}: {counts}, {summary.ending.text()}\n")
+  }
+
+  as_cleanup(() => io.write_stdout(text))
+}
+
 // Prints a line for each channel, and returns the exit code for the worst ending.
 fn report_channels(summaries: [Summary]) -> u8 {
   claim result
-    == if summaries.any(summary => summary.ending is :write_failed(_)) {
+    == if io.write_stdout failed _ or summaries.any(summary => summary.ending is :write_failed(_)) {
       3
     } else if summaries.any(summary => summary.ending is :cut_off) {
       1
@@ -90,13 +100,12 @@ fn report_channels(summaries: [Summary]) -> u8 {
     }
 
   var exit_code: u8 = 0
+  print_counts(summaries) catch e { exit_code = report(lost_output, e.unquoted()) }
   for index, summary in summaries {
-    name = "channel {index + 1}"
-    Console.print("{name}: {summary.ran} ran, {summary.skipped} skipped, {summary.ending.text()}")
     match summary.ending {
       :finished | :stopped => {}
       :cut_off => exit_code = max(exit_code, channel_cut_off)
-      :write_failed(message) => exit_code = report(lost_output, "{name}: {message}")
+      :write_failed(message) => exit_code = report(lost_output, "channel {index + 1}: {message}")
     }
   }
 

@@ -194,6 +194,17 @@ test "a failed write gives exit code 3, whichever other channel is cut off" with
   })
 }
 
+test "a summary that nobody reads gives exit code 3, and the files are still saved" with scenarios {
+  with_tool(() => {
+    process = start_command("--limit 1000 --out out long.csv", has_piped_output: true)
+    process.close_output()
+    expect process.wait_for_exit(1m) == 3
+
+    main_host().power_loss()
+    expect columns("out/channel-1.csv", [1, 3]) == ["ran 600"]
+  })
+}
+
 test "files that can't be created or synced give exit code 3" with scenarios {
   (delay, fault) = each((0s, DiskFault.full), (1s, DiskFault.error))
   with_tool(() => {

@@ -11,6 +11,15 @@ test "a program has a step for each row that isn't blank" {
   ]
 }
 
+test "a row that only looks blank is ignored too" {
+  text = each(
+    "current_ua,duration_ms\n500,20\n  \n",
+    "current_ua, duration_ms\n , \n500, 20\n",
+    "\u{feff},\r\ncurrent_ua,duration_ms\r\n500,20\r\n",
+  )
+  expect parse(text) == [Step { current: 500, duration_ms: 20 }]
+}
+
 test "any steps that are written out are read back the same" (steps: List<Step>) {
   rows = steps.map(step => "{step.current},{step.duration_ms}\n")
   expect parse("current_ua,duration_ms\n" + rows.join("")) == steps
@@ -22,6 +31,11 @@ test "a step of any length lasts as long as it says" (more_ms: u32) {
 
 test "columns are found by name, and other columns are ignored" {
   expect parse("duration_ms, note, current_ua\n20, charge, 500\n")
+    == [Step { current: 500, duration_ms: 20 }]
+}
+
+test "other columns may share a name" {
+  expect parse("current_ua,note,duration_ms,note\n500,charge,20,short\n")
     == [Step { current: 500, duration_ms: 20 }]
 }
 

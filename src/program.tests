@@ -39,6 +39,49 @@ test "other columns may share a name" {
     == [Step { current: 500, duration_ms: 20 }]
 }
 
+table Filler | text: Str {
+  nothing    | ""
+  space      | " "
+  tab        | "\t"
+  comma      | ","
+}
+
+table Heading | text: Str {
+  none_given  | ""
+  spaces      | " "
+  note        | "note"
+  similar     | "current_ma"
+}
+
+// Another column, and a blank row, each with the place where it goes.
+type OtherColumn = (u8, Heading)
+type BlankRow = (u8, List<Filler>)
+
+fn lines_of(steps: [Step], others: [OtherColumn], blanks: [BlankRow]) -> List<Text> {
+  var rows: List<List<Text>> = [["current_ua", "duration_ms"]]
+  for step in steps { rows.push(["{step.current}", "{step.duration_ms}"]) }
+  for (at, heading) in others {
+    for index, edit row in rows {
+      row.insert(Int(at) % (row.size + 1), if index == 0 { heading.text } else { "7" })
+    }
+  }
+
+  var lines = rows.map(row => row.join(","))
+  for (at, fillers) in blanks {
+    lines.insert(Int(at) % (lines.size + 1), fillers.map(filler => filler.text).join(""))
+  }
+
+  lines
+}
+
+test "other columns and blank rows, wherever they are, never change the steps" (
+  steps: List<Step>,
+  others: List<OtherColumn>,
+  blanks: List<BlankRow>,
+) {
+  expect parse(lines_of(steps, others, blanks).join(each("\n", "\r\n"))) == steps
+}
+
 expect parse("current_ua,duration_ms\n").is_empty()
 
 test "a program needs its header" {

@@ -37,5 +37,5 @@
 - Ctrl-C, TERM or HUP switches every cell off, records each unfinished channel's step as `stopped`,
   and ends the program by that signal.
 - Every program is read before anything runs or is written, so a mistake in one stops the whole run.
-- A program's columns are found by name. Other columns and blank rows are ignored. A duration is at
-  least 1 ms.
+- A program's columns are found by name, and it can't have either one twice. Other columns are
+  ignored, and so is a row of nothing but spaces, tabs and commas. A duration is at least 1 ms.

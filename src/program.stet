@@ -10,6 +10,30 @@ pub Step is csv.Csv { current as "current_ua" }
 
 pub fn Step.duration(self) -> Duration { Duration.from_ms(@duration_ms) }
 
+const blank_row_chars = ascii_set(" \t,")
+
+// The CSV reader skips an empty line, and still counts it in the line numbers that it reports.
+fn with_blank_rows_emptied(text: Str) -> Text {
+  text.lines()
+    .map(line => if line.trim_chars(blank_row_chars).is_empty() { "" } else { line })
+    .join("\n")
+}
+
+// Other columns may share a name, but two of a step's own could disagree.
+fn check_header(text: Str) {
+  var reader = csv.reader(text, ',')
+  if not reader.next() { return }
+  for name in csv.column_names<Step>() {
+    if reader.row.count(heading => heading.trim() == name) > 1 {
+      fail csv.ParseError { line: reader.line, kind: :duplicate_column }
+    }
+  }
+}
+
 pub fn parse(text: Str) -> List<Step> {
-  csv.decode<Step>(text, ',', csv.RecordOptions { trim_cells: true })
+  rows = with_blank_rows_emptied(text)
+  check_header(rows)
+
+  options = csv.Options { header_rules: csv.HeaderRules { duplicate_names: :first } }
+  csv.decode_with<Step>(rows, options, records: csv.RecordOptions { trim_cells: true })
 }

@@ -89,6 +89,17 @@ test "a program needs its header" {
   expect problem_with("500,20\n").starts_with("current_ua: there's no column with this name")
 }
 
+test "a program with two columns for its current or its duration is refused" {
+  (name, space) = (each("current_ua", "duration_ms"), each("", " "))
+  expect problem_with("current_ua,duration_ms,{space}{name}\n500,20,7\n")
+    == "two columns have the same name, on line 1"
+}
+
+test "a mistake's line number counts the blank rows" {
+  expect problem_with(",\ncurrent_ua,duration_ms\n \n\n500,\n")
+    == "duration_ms: is empty, but must be a whole number, on line 5"
+}
+
 fn problem_with_row(row: Str) -> Text { problem_with("current_ua,duration_ms\n{row}\n") }
 
 test problem_with_row {

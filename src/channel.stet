@@ -210,6 +210,17 @@ pub fn run(channel: Channel, steps: [Step], settings: Settings) -> Summary {
 
   claim if result.ending is :finished { run_step.calls.size == steps.size }
 
+  // No step follows a cutoff, a stop or a failed write, and the summary says which it was.
+  claim before run_step(_, _, _) {
+    not (run_step returned :cut_off or run_step returned :stopped or run_step failed _)
+  }
+
+  claim (result.ending is :cut_off) == (run_step returned :cut_off)
+  claim (result.ending is :stopped) == (run_step returned :stopped)
+  claim (result.ending is :write_failed(_)) == (run_step failed _)
+  claim result.ran == run_step.calls.count(call => call.result is some(:ran))
+  claim result.skipped == run_step.calls.count(call => call.result is some(:skipped))
+
   var summary = Summary {}
   for index, step in steps {
     place = Place { channel, number: index + 1, requested: step.current }
@@ -234,6 +245,11 @@ pub fn run_all(programs: Programs, settings: Settings) -> List<Summary> {
   // A channel runs its own program.
   claim before run(channel, steps, used) {
     channel < programs.size and steps == programs[channel] and used == settings
+  }
+
+  // Each channel's summary is passed on, in the channel's own place.
+  claim result.size == programs.size and every channel in 0..programs.size {
+    any run(each, _, _) returned summary { each == channel and summary == result[channel] }
   }
 
   tasks.map_index(programs.size, channel => run(channel, programs[channel], settings))

@@ -119,6 +119,9 @@ fn run(options: Options) -> u8 {
   }
 
   claim before Output.sync(_) { channel.run_all returned _ }
+  claim before report_channels(reported) {
+    any channel.run_all(_, _) returned summaries { reported == summaries }
+  }
 
   // Any code but 3 means that the summary was written, and nothing is printed in a way that could
   // hide a failure.

@@ -66,8 +66,10 @@ fn wait_in_line(take ticket: Ticket, place: Place, patience: Duration) -> (Reser
 }
 
 fn get_headroom(place: Place, patience: Duration) -> (Reservation?, Duration) {
-  // This also lets the other channels run during a long series of skips with no patience.
-  if not tasks.may_wait() { return (none, 0s) }
+  // This lets the other channels run, and a stop arrive, during a long series of skips with no
+  // patience.
+  _ = tasks.may_wait()
+  if is_stopping() { return (none, 0s) }
 
   match ask(place) {
     :granted(reservation) => (reservation, 0s)
@@ -110,6 +112,8 @@ spec fn was_logged(kind: EventKind, waited: Duration) -> Bool {
 }
 
 fn run_step(place: Place, duration: Duration, settings: Settings) -> Outcome {
+  proved require duration > 0s
+
   // A step asks for its own current, on its own channel, whether or not it has to wait.
   claim before Supply.try_reserve(channel, current) {
     channel == place.channel and current == place.requested
@@ -143,11 +147,22 @@ fn run_step(place: Place, duration: Duration, settings: Settings) -> Outcome {
     if row.outcome is :ran and settings.cutoff is some(mv) { row.reading.end_mv.abs() <= F64(mv) }
   }
 
+  // Unless the run is being stopped, a step is skipped only after it has waited in line.
+  claim if succeeds and result is :skipped {
+    is_stopping returned true or Supply.leave_line returned none
+  }
+
   // Unless the run is being stopped, a step that's given current isn't skipped, however late the
   // grant comes.
   claim if succeeds and result is :skipped {
     is_stopping returned true
       or not (Supply.try_reserve returned some(_) or Supply.leave_line returned some(_))
+  }
+
+  // A step ends its channel early only for a cutoff that the user set, or for a stop.
+  claim if succeeds and result is :cut_off { settings.cutoff is not none }
+  claim if succeeds and result is :stopped {
+    is_stopping returned true or (Timer.sleep called and not Timer.sleep returned :woke)
   }
 
   // It reads and switches off only its own cell.

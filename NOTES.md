@@ -3,10 +3,18 @@
 ## Open questions about the spec
 - **Should a run take real time?** The spec doesn't say. It does here, as it would on real cells, so
   a program of an hour takes an hour, and the recorded times differ a little from run to run.
+  A pulse also stays on for as long as the program is held up, as by Ctrl-Z or a slow disk. It still
+  counts as run, unless its cell has passed the cutoff, which it may do by a long way. Simulated
+  time would make every pulse exact.
 - **Should a large request be able to hold back small ones?** The spec says that a request succeeds
   exactly when it fits, so it can't. A large pulse may be skipped while small ones keep passing it.
 - **Has each channel a patience of its own?** Here all have the same one, and it starts again for
   each pulse.
+- **Should the summary count a pulse that ran but couldn't be recorded?** It doesn't here, so that
+  it agrees with the trace. After a failed write, a cell may have had one more pulse than either
+  shows.
+- **Should a program that isn't UTF-8 be read?** It's refused here, even if the only odd byte is a µ
+  in a column of notes, as Excel's plain CSV format may save it.
 
 ## Rules that must always hold
 1. The channels never have more current reserved than the supply's limit.

@@ -43,8 +43,11 @@ couldn't be written, even if a cell also reached the cutoff.
 - A channel takes its program's steps in order, and each step asks for its own current on its own
   channel. It has at most one pulse, at that current, and counts as run only if its whole duration
   passed. A skipped step doesn't switch the cell on.
-- A step that's given current isn't skipped, however late the grant comes, unless the run is being
-  stopped.
+- Unless the run is being stopped, a step is skipped only after it has waited in line, and never if
+  it's given current, however late the grant comes.
+- A step never counts as run if its cell ends past `--cutoff`. Without that option, none is cut off.
+- A channel ends at its first cutoff, stop or failed write, and not before its last step otherwise.
+  Its summary says which, and counts the steps that were recorded as run and as skipped.
 - A pulse switches its cell on once, at the reserved current, and switches it off before releasing
   the reservation. Nothing else switches a cell on.
 - Switching a cell on or off keeps its charge and leaves the other cells alone, and a step's
@@ -63,8 +66,8 @@ couldn't be written, even if a cell also reached the cutoff.
   joining the line. Those two are only tested.
 - The proofs about a step's pulse and cell assume that each reservation is for the channel and the
   current that were asked for. That's proved separately, of the books.
-- They end where a row is handed over to be written, and begin once the options and programs have
-  been parsed.
+- They end where a row or the summary is handed over to be written, and begin once the options
+  and programs have been parsed.
 
 **Also checked at run time**, on every call: the books cover each reservation that's released or
 collected after a wait, and a channel joins the line only once, with a request that doesn't fit.
@@ -74,7 +77,7 @@ collected after a wait, and a channel joins the line only once, with a request t
   left reserved at the end. Simulations check this through races, failed writes, cutoffs and stops.
 - That a wait lasts until patience runs out, that a channel wakes when it's granted current, and
   that the recorded times and currents are the real ones.
-- The cell's potentials and where the cutoff falls, which are compared with a plain model's over
-  whole runs.
-- Parsing the options and the programs, which file goes to which channel, writing the files,
-  stopping at a signal, and the exit code that the program ends with.
+- The cell's potentials, and that a pulse is cut off as it reaches the cutoff and no sooner. Both
+  are compared with a plain model over whole runs.
+- Parsing the options and the programs, which file goes to which channel, writing the files and
+  the summary, stopping at a signal, and the exit code that the program ends with.

@@ -1,20 +1,7 @@
 # Notes
 
 ## Open questions about the spec
-- **Should a run take real time?** The spec doesn't say. It does here, as it would on real cells, so
-  a program of an hour takes an hour, and the recorded times differ a little from run to run.
-  A pulse also stays on for as long as the program is held up, as by Ctrl-Z or a slow disk. It still
-  counts as run, unless its cell has passed the cutoff, which it may do by a long way. Simulated
-  time would make every pulse exact.
-- **Should a large request be able to hold back small ones?** The spec says that a request succeeds
-  exactly when it fits, so it can't. A large pulse may be skipped while small ones keep passing it.
-- **Has each channel a patience of its own?** Here all have the same one, and it starts again for
-  each pulse.
-- **Should the summary count a pulse that ran but couldn't be recorded?** It doesn't here, so that
-  it agrees with the trace. After a failed write, a cell may have had one more pulse than either
-  shows.
-- **Should a program that isn't UTF-8 be read?** It's refused here, even if the only odd byte is a µ
-  in a column of notes, as Excel's plain CSV format may save it.
+None.
 
 ## Rules that must always hold
 1. The channels never have more current reserved than the supply's limit.
@@ -25,16 +12,24 @@
 5. A release never takes the total below zero.
 6. A pulse is skipped only once its channel's patience has run out, and every wait and skip is
    logged.
+7. Rehearsing the same programs with the same options always gives the same report and files, byte
+   for byte.
+8. Rehearsed at the `no waits from` limit, no step waits. At 1 µA less, some step does, unless the
+   figure is 0 and there's no such limit.
+9. A rehearsal keeps every rule of a real run about reservations, waits, skips and the cutoff.
 
 ## Other rules
 - A pulse reserves the size of its current, whatever its sign. Opposite pulses don't cancel.
 - Released current goes to the oldest waiting requests that fit, before any channel can ask again.
+- Small pulses may pass a large one that's waiting, even until it's skipped.
+- All channels have the same patience, and it starts again for each pulse.
 - A pulse that's larger than the whole supply waits and is skipped like any other.
 - A skipped pulse's duration isn't waited out: the next step begins at once. Its trace row starts
   and ends at the time when the channel gave up.
 - A grant that comes just after patience runs out, but before the channel has given up, is used.
-- A pulse lasts at least its duration. The traces give measured times, which run a little late, and
-  the lateness adds up over a program.
+- In a real run, a pulse lasts at least its duration. The traces give measured times, which run a
+  little late, and the lateness adds up over a program. A pulse also stays on for as long as the
+  program is held up, as by Ctrl-Z or a slow disk, so its cell may pass the cutoff by a long way.
 - Each cell is 10 Ω in series with 100 Ω and 1 mF in parallel, and starts at 0 mV.
 - With `--cutoff`, a pulse ends when its cell's potential reaches the cutoff, or doesn't begin if it
   would start past it. That channel ends there, and the others go on. A pulse that passes the cutoff
@@ -47,3 +42,19 @@
 - Every program is read before anything runs or is written, so a mistake in one stops the whole run.
 - A program's columns are found by name, and it can't have either one twice. Other columns are
   ignored, and so is a row of nothing but spaces, tabs and commas. A duration is at least 1 ms.
+
+## Other rules of a rehearsal
+- The clock starts at 0. A pulse lasts exactly its duration, a wait that ends in a skip lasts exactly
+  the patience, and nothing else takes time.
+- A pulse that's cut off lasts the most whole microseconds that keep its cell within the cutoff. If
+  that's none, it's given its current and ends at that instant, having drawn nothing. Its current
+  still counts towards `peak` and `no waits from`.
+- Things at one instant happen one at a time. The next is of the first of these kinds that's due, on
+  the lowest channel: a pulse ends and its current goes to the oldest waiting requests that fit, a
+  wait runs out of patience, a channel asks for its next step.
+- The log is in that order. The grants that a pulse's end allows come straight after it, oldest
+  first, and each of their rows has the total with all of them reserved.
+- A time or a figure that's too large is refused before anything is written.
+- After a failed write or sync, or a signal, only a real run's summary lines are printed.
+- The figures are worked out before the files are written, so a signal that comes early leaves every
+  channel stopped at its first step.

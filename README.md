@@ -19,6 +19,9 @@ a negative current is cathodic and 0 is a rest:
     200,200
     -200,200
 
+A program that isn't UTF-8 is refused, even if its only odd byte is a µ in a column of notes. In
+Excel, save it as "CSV UTF-8".
+
 The `--out` folder has to be new or empty. It gets:
 - `channel-N.csv`, a trace with a row for each step: its outcome, the current requested and drawn,
   the wait, and the time and the cell's potential at the pulse's start and end.

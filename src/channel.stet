@@ -142,6 +142,9 @@ fn run_step(place: Place, duration: Duration, settings: Settings) -> Outcome {
 
   claim if succeeds and result is :skipped { Cells.switch_on never called }
 
+  // A pulse's length is limited by the cutoff just as it was given, however large it is.
+  claim before Cells.time_to_cutoff(_, mv, _) { settings.cutoff == mv }
+
   // No step is recorded as run if it left its cell past the cutoff.
   claim before Recorder.trace(row) {
     if row.outcome is :ran and settings.cutoff is some(mv) { row.reading.end_mv.abs() <= F64(mv) }

@@ -52,7 +52,12 @@ test "a pulse may use all of --limit, and not a microamp more" with scenarios {
 }
 
 test "a pulse waits for --patience, which is a second by default" with scenarios {
-  (option, waited_ms) = each(("", "1000.000"), ("--patience 250ms", "250.000"))
+  (option, waited_ms) = each(
+    ("", "1000.000"),
+    ("--patience 250ms", "250.000"),
+    ("--patience 7m", "420000.000"),
+    ("--patience 90m", "5400000.000"),
+  )
   with_tool(() => {
     sim.set_max_delay(0ms)
     expect run_command("--limit 500 {option} --out out long.csv").exit_code == 0
@@ -65,6 +70,15 @@ test "with more patience, the same pulse runs" with scenarios {
   with_tool(() => {
     expect run_command("--limit 1000 --patience 10s --out out long.csv short.csv").exit_code == 0
     expect log_events() == ["2 2 waiting -500 600", "2 2 granted -500 500"]
+  })
+}
+
+test "a pulse is still granted current in the last second of a patience of minutes" with scenarios {
+  with_tool(() => {
+    sim.set_max_delay(0ms)
+    write_file("hold.csv", "current_ua,duration_ms\n600,1200000\n")
+    expect run_command("--limit 1000 --patience 20m --out out hold.csv short.csv").exit_code == 0
+    expect columns("out/log.csv", [3, 5]) == ["waiting 0.000", "granted 1199000.000"]
   })
 }
 
@@ -87,6 +101,21 @@ test "a channel that's cut off ends alone, and the exit code says so" with scena
     }
 
     expect log_events() == ["1 1 cut_off 600 0"]
+  })
+}
+
+test "a cutoff of several volts ends a pulse at that potential, and none below it" with scenarios {
+  // The first pulse ends just within the cutoff. The second reaches it, and a test's clock rounds
+  // that wait up to a millisecond.
+  (cutoff, current, first, second) = each(
+    (4200, 38_000, "ran 2000.000 4180.000", "cut_off 2056.000 4200.094"),
+    (48_000, -433_000, "ran 2000.000 -47630.000", "cut_off 2141.000 -48000.586"),
+  )
+  with_tool(() => {
+    sim.set_max_delay(0ms)
+    write_file("high.csv", "current_ua,duration_ms\n{current},2000\n{current * 101 / 100},2000\n")
+    expect run_command("--limit 1000000 --cutoff {cutoff} --out out high.csv").exit_code == 1
+    expect columns("out/channel-1.csv", [1, 6, 8]) == [first, second]
   })
 }
 

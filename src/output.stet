@@ -82,4 +82,8 @@ fn add_row(file: io.File, cells: [Text]) {
   }
 }
 
-fn ms_text(time: Duration) -> Text { (time.float_seconds() * 1000.0).to_fixed(3) }
+pub fn ms_text(time: Duration) -> Text {
+  require time >= 0s
+
+  "{time.ms()}.{(time.micros() % 1000).zero_pad(3)}"
+}

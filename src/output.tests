@@ -52,3 +52,11 @@ test "a full disk leaves no half row" {
   output.log(skip_in(output))
   expect io.read_text("out/log.csv") == log_header + skip_row
 }
+
+test ms_text {
+  0s                          => "0.000"
+  7us                         => "0.007"
+  134_707us                   => "134.707"
+  87_660h + 1us               => "315576000000.001"
+  1_152_921_504_606_846_975us => "1152921504606846.975"
+}

@@ -40,6 +40,26 @@ fn Cell.time_to_cutoff(self, cutoff: Millivolts) -> Duration? {
   Duration.from_float_seconds(seconds) else panic("the edge lies between first and settled")
 }
 
+fn Cell.is_within(self, cutoff: Millivolts, elapsed: Duration) -> Bool {
+  @potential_mv(@since + elapsed).abs() <= F64(cutoff)
+}
+
+// Returns the most whole microseconds of `duration` that keep the potential within the cutoff.
+// `time_to_cutoff` is rounded either way, so this searches the potentials that a trace would show.
+fn Cell.time_within(self, cutoff: Millivolts, duration: Duration) -> Duration {
+  if not @is_within(cutoff, 0s) { return 0s }
+  if @is_within(cutoff, duration) { return duration }
+
+  // The potential only moves one way during a pulse, so it passes the cutoff just once.
+  var within = 0s, past = duration
+  while past - within > 1us {
+    middle = within + (past - within) / 2
+    if @is_within(cutoff, middle) { within = middle } else { past = middle }
+  }
+
+  within
+}
+
 pub shared port Cells = Rack { switch_on, switch_off, current, potential_mv, time_to_cutoff }
 
 pub type Rack { cells: [Cell; channel_count] }
@@ -91,4 +111,15 @@ pub fn Rack.time_to_cutoff(
   now: MonotonicTime,
 ) -> Duration? {
   @cells[reservation.channel].switched_to(reservation.current, now).time_to_cutoff(cutoff)
+}
+
+// Returns exactly how much of this reservation's pulse could run if it began now.
+pub fn Rack.time_within(
+  self,
+  reservation: Reservation,
+  cutoff: Millivolts,
+  duration: Duration,
+  now: MonotonicTime,
+) -> Duration {
+  @cells[reservation.channel].switched_to(reservation.current, now).time_within(cutoff, duration)
 }

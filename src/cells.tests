@@ -49,3 +49,34 @@ test "the cutoff's extremes" {
   expect rested.switched_to(Int.max_value(), rested.since).time_to_cutoff(1) == 0s
   expect rested.switched_to(Int.max_value(), rested.since).time_to_cutoff(Int.max_value()) is none
 }
+
+fn rested_time_within(current: Current, cutoff: Millivolts, duration: Duration) -> Duration {
+  now = Clock.monotonic()
+  Cell { since: now }.switched_to(current, now).time_within(cutoff, duration)
+}
+
+// 1000 µA takes a rested cell from 10 mV towards 110 mV, and to 60 mV in 69,314.7 µs.
+test rested_time_within {
+  1000, 60, 1s       => 69_314us
+  -1000, 60, 87_660h => 69_314us
+  1000, 60, 69ms     => 69ms
+  1000, 110, 87_660h => 87_660h
+  1000, 10, 1s       => 0s
+  1000, 9, 1s        => 0s
+  50_000, 4200, 1s   => 134_707us
+  0, 1, 1s           => 1s
+}
+
+test "the exact time within the cutoff is the predicted time, rounded down" (
+  before: i16,
+  current: i16,
+  cutoff_less_one: u8,
+) {
+  cutoff = Int(cutoff_less_one) + 1
+  start = Clock.monotonic() + 100ms
+  cell = Cell { current: Int(before), since: start - 100ms }.switched_to(Int(current), start)
+  exact = cell.time_within(cutoff, 1h)
+
+  expect 0s <= (cell.time_to_cutoff(cutoff) else 1h) - exact <= 1us
+  expect exact == 0s or cell.potential_mv(start + exact).abs() <= F64(cutoff)
+}

@@ -1,0 +1,221 @@
+// Runs the programs on an exact clock, with the same books and cells as a real run. No time really
+// passes: each channel has one turn on an agenda until it ends, and the clock jumps to the next.
+import tasks
+import ./cells { Rack }
+import ./channel { Programs, Settings, Summary }
+import ./program { Step }
+import ./pulse { Reading }
+import ./records { Event, EventKind, Outcome, Place, Recorder, TraceRow }
+import ./supply { Channel, Ledger, Microamps, Reservation, Ticket }
+
+// The clock covers 2^60 µs. A sum of times stops at `end_of_clock`, so only earlier ones are exact.
+pub const start = MonotonicTime.distant_past()
+const end_of_clock = MonotonicTime.distant_future()
+
+// If the clock ran out, the channels that hadn't ended were stopped.
+pub data Rehearsed { summaries: List<Summary>, peak: Microamps, ran_out_of_clock: Bool }
+
+// What a channel is doing until its turn is due.
+type Stage =
+  | pulsing(Reservation, TraceRow)  // The row's reading is of the pulse's first instant.
+  | waiting(Ticket, since: MonotonicTime)
+  | asking
+
+type Turn { place: Place, due: MonotonicTime, stage: Stage }
+
+// At one instant, pulses end, then waits run out, then channels ask, each from the lowest channel.
+fn Turn.order(self) -> (MonotonicTime, Int, Channel) {
+  kind = match @stage {
+    :pulsing(_, _) => 1
+    :waiting(_, _) => 2
+    :asking => 3
+  }
+
+  (@due, kind, @place.channel)
+}
+
+type Bench {
+  programs: [List<Step>],
+  settings: Settings,
+  ledger: Ledger,
+  rack: Rack,
+  summaries: List<Summary>,
+  now: MonotonicTime = start,
+}
+
+// Returns the position of the next turn, and its time. A channel that was just granted current
+// doesn't wait for its turn to be due. The agenda lists waiting channels from the oldest.
+fn Bench.next_turn(self, agenda: [Turn]) -> (Int, MonotonicTime)? {
+  granted = agenda.find_where(turn => {
+    turn.stage is :waiting(_, _) and not @ledger.is_waiting(turn.place.channel)
+  })
+
+  if granted is some(at) { return (at, @now) }
+  first = try agenda.find_min_by(turn => turn.order())
+  (first, agenda[first].due)
+}
+
+// Returns the turn in which a channel asks for its next step, if it has one.
+fn Bench.step_after(self, channel: Channel, steps_done: Int) -> Turn? {
+  step = try @programs[channel].get(steps_done)
+  place = Place { channel, number: steps_done + 1, requested: step.current }
+  Turn { place, due: @now, stage: :asking }
+}
+
+fn Bench.log(self, place: Place, kind: EventKind, waited: Duration) {
+  Recorder.log(Event { at: @now, place, kind, waited, supply_reserved: @ledger.total })
+}
+
+// The row of a step that begins and ends at this instant.
+fn Bench.row_now(self, place: Place, outcome: Outcome, waited: Duration) -> TraceRow {
+  mv = @rack.potential_mv(place.channel, @now)
+  drawn = @rack.current(place.channel)
+  reading = Reading { drawn, start: @now, end: @now, start_mv: mv, end_mv: mv }
+  TraceRow { place, outcome, waited, reading }
+}
+
+// Records a step, and returns its channel's next turn, unless the channel has ended.
+fn Bench.end_step(edit self, row: TraceRow) -> Turn? {
+  match row.outcome {
+    :ran => {}
+    :skipped => @log(row.place, :skipped, row.waited)
+    :cut_off => @log(row.place, :cut_off, row.waited)
+    :stopped => @log(row.place, :stopped, row.waited)
+  }
+
+  Recorder.trace(row)
+
+  edit summary = @summaries[row.place.channel]
+  match row.outcome {
+    :ran => summary.ran += 1
+    :skipped => summary.skipped += 1
+    :cut_off => summary.ending = :cut_off
+    :stopped => summary.ending = :stopped
+  }
+
+  if row.outcome is :cut_off | :stopped { return none }
+  @step_after(row.place.channel, row.place.number)
+}
+
+// A pulse that can't last a microsecond leaves its cell off, but holds its current until its turn.
+fn Bench.begin_pulse(
+  edit self,
+  take reservation: Reservation,
+  place: Place,
+  waited: Duration,
+) -> Turn {
+  duration = @programs[place.channel][place.number - 1].duration()
+  length = match @settings.cutoff {
+    some(cutoff) => @rack.time_within(reservation, cutoff, duration, @now)
+    none => duration
+  }
+
+  if length > 0s { @rack.switch_on(reservation, @now) }
+  row = @row_now(place, if length == duration { :ran } else { :cut_off }, waited)
+  Turn { place, due: @now + length, stage: :pulsing(take reservation, row) }
+}
+
+fn Bench.end_pulse(edit self, take reservation: Reservation, begun: TraceRow) -> TraceRow {
+  end_mv = @rack.potential_mv(reservation.channel, @now)
+  @rack.switch_off(reservation.channel, @now)
+  @ledger.release(take reservation)
+  TraceRow { ..begun, reading: Reading { ..begun.reading, end: @now, end_mv } }
+}
+
+fn Bench.withdraw(edit self, take ticket: Ticket) {
+  // allow(slow-guard): the line holds at most one request for each channel
+  if take @ledger.leave_line(take ticket) is some(unused) { @ledger.release(take unused) }
+}
+
+fn Bench.ask(edit self, place: Place) -> Turn {
+  if take @ledger.try_reserve(place.channel, place.requested) is some(reservation) {
+    return @begin_pulse(take reservation, place, 0s)
+  }
+
+  // allow(slow-guard): the line holds at most one request for each channel
+  ticket = @ledger.join_line(place.channel, place.requested)
+  @log(place, :waiting, 0s) catch e {
+    @withdraw(take ticket)
+    fail e
+  }
+
+  Turn { place, due: @now + @settings.patience, stage: :waiting(take ticket, @now) }
+}
+
+fn Bench.end_wait(edit self, take ticket: Ticket, place: Place, waited: Duration) -> Turn? {
+  // allow(slow-guard): the line holds at most one request for each channel
+  reservation =
+    @ledger.leave_line(take ticket) else return @end_step(@row_now(place, :skipped, waited))
+
+  @log(place, :granted, waited) catch e {
+    @ledger.release(take reservation)
+    fail e
+  }
+
+  @begin_pulse(take reservation, place, waited)
+}
+
+// Returns the channel's next turn, unless it has ended.
+fn Bench.take_turn(edit self, take turn: Turn) -> Turn? {
+  Turn { place, stage, .. } = take turn
+  match take stage {
+    :pulsing(reservation, begun) => @end_step(@end_pulse(take reservation, begun))
+    :waiting(ticket, since) => @end_wait(take ticket, place, @now - since)
+    :asking => @ask(place)
+  }
+}
+
+fn Bench.stop(edit self, take turn: Turn) {
+  Turn { place, stage, .. } = take turn
+  row = match take stage {
+    :pulsing(reservation, begun) => @end_pulse(take reservation, begun)
+    :waiting(ticket, since) => {
+      @withdraw(take ticket)
+      @row_now(place, :stopped, @now - since)
+    }
+    :asking => @row_now(place, :stopped, 0s)
+  }
+
+  none = @end_step(TraceRow { ..row, outcome: :stopped }) else panic("a stop ends its channel")
+}
+
+// A failed write ends only its channel, so it's returned in the summary.
+pub fn run(programs: Programs, limit: Microamps, settings: Settings) -> Rehearsed {
+  var bench = Bench {
+    programs,
+    settings,
+    ledger: Ledger.new(limit),
+    rack: Rack.new(start),
+    summaries: List.filled(programs.size, Summary {}),
+  }
+
+  var agenda = List<Turn>()
+  for channel in 0..programs.size {
+    if take bench.step_after(channel, 0) is some(turn) { agenda.push(take turn) }
+  }
+
+  var peak: Microamps = 0, ran_out_of_clock = false
+  while tasks.yield_now() and bench.next_turn(agenda) is some((at, time)) {
+    if time == end_of_clock {
+      ran_out_of_clock = true
+      break
+    }
+
+    bench.now = time
+    channel = agenda[at].place.channel
+    next = bench.take_turn(agenda.remove(at)) catch e {
+      bench.summaries[channel].ending = :write_failed("{e}")
+      none
+    }
+
+    if take next is some(turn) { agenda.push(take turn) }
+    peak = max(peak, bench.ledger.total)
+  }
+
+  for turn in take agenda {
+    channel = turn.place.channel
+    bench.stop(take turn) catch e { bench.summaries[channel].ending = :write_failed("{e}") }
+  }
+
+  Rehearsed { summaries: bench.summaries, peak, ran_out_of_clock }
+}

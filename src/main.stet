@@ -2,25 +2,29 @@ import cli
 import io
 import sockets
 import system
+import tasks
 import ./cells { Cells, Millivolts, Rack }
-import ./channel { Settings, Summary }
+import ./channel { Programs, Settings, Summary }
+import ./forecast
 import ./output { NotEmpty, Output }
 import ./program { Step }
 import ./pulse
 import ./records { Recorder }
+import ./rehearsal
 import ./supply { Ledger, Microamps, Supply }
 
 // A cell draws current only in a pulse that a reservation has paid for.
-claim never uses Cells.switch_on except [pulse.spend]
+claim never uses Cells.switch_on except [pulse.spend, rehearsal.Bench.begin_pulse]
 
-// Current is asked for only by a step, so `run_step`'s claims cover every request.
-claim never uses Supply.try_reserve except [channel.run_step]
-claim never uses Supply.join_line except [channel.run_step]
+// Current is asked for only by a step, so `run_step`'s claims cover every request of a real run.
+claim never uses Supply.try_reserve except [channel.run_step, rehearsal.Bench.ask]
+claim never uses Supply.join_line except [channel.run_step, rehearsal.Bench.ask]
 
-// There's one supply, and its limit is the one that the user gave.
+// A real run has one supply, and its limit is the one that the user gave.
 claim before Ledger.new(limit) {
-  not Ledger.new called
-    and any cli.read<Options>(_, _, _, _, _) returned options { limit == options.limit }
+  any cli.read<Options>(_, _, _, _, _) returned options {
+    options.rehearse or (not Ledger.new called and limit == options.limit)
+  }
 }
 
 // The channels run with the user's patience and cutoff.
@@ -34,10 +38,11 @@ claim before channel.run_all(_, settings) {
 data Options {
   programs: ProgramFiles,   // a CSV file for each channel, with current_ua and duration_ms
   limit: Microamps,         // the most current that the supply can give
-  out: cli.File,            // a new or empty folder for the traces and the log
+  out: cli.File?,           // a new or empty folder for traces and a log (required in a real run)
   patience: Duration = 1s,  // how long a pulse waits for headroom before it's skipped
   cutoff: Millivolts?,      // end a channel whose cell passes this potential, of either sign
-}
+  rehearse: Bool,           // run on an exact clock, without waiting, and report the figures
+} where rehearse or out is not none, "--out is needed"
 
 Options is cli.Cli {
   programs as "PROGRAM",
@@ -78,18 +83,18 @@ fn report(exit_code: u8, message: Str) -> u8 {
   io.report(exit_code, "current-budget: {system.unquoted_line(message)}")
 }
 
-fn print_counts(summaries: [Summary]) {
+fn print_summary(summaries: [Summary], figures: Str) {
   var text = ""
   for index, summary in summaries {
     counts = "{summary.ran} ran, {summary.skipped} skipped"
     text.add("channel {index + 1}: {counts}, {summary.ending.text()}\n")
   }
 
-  as_cleanup(() => io.write_stdout(text))
+  as_cleanup(() => io.write_stdout(text + figures))
 }
 
-// Prints a line for each channel, and returns the exit code for the worst ending.
-fn report_channels(summaries: [Summary]) -> u8 {
+// Prints a line for each channel and then any figures, and returns the worst ending's exit code.
+fn report_channels(summaries: [Summary], figures: Str = "") -> u8 {
   claim result
     == if io.write_stdout failed _ or summaries.any(summary => summary.ending is :write_failed(_)) {
       3
@@ -100,7 +105,7 @@ fn report_channels(summaries: [Summary]) -> u8 {
     }
 
   var exit_code: u8 = 0
-  print_counts(summaries) catch e { exit_code = report(lost_output, e.unquoted()) }
+  print_summary(summaries, figures) catch e { exit_code = report(lost_output, e.unquoted()) }
   for index, summary in summaries {
     match summary.ending {
       :finished | :stopped => {}
@@ -113,13 +118,16 @@ fn report_channels(summaries: [Summary]) -> u8 {
 }
 
 fn run(options: Options) -> u8 {
+  // What the claims at the top allow a rehearsal, they don't allow a real run.
+  claim rehearsal.Bench.begin_pulse never called and rehearsal.Bench.ask never called
+
   // The channels' exit code is passed on, and only once the files are safely on the disk.
   claim if succeeds {
     last report_channels returned code and code == result and Output.sync returned _
   }
 
   claim before Output.sync(_) { channel.run_all returned _ }
-  claim before report_channels(reported) {
+  claim before report_channels(reported, _) {
     any channel.run_all(_, _) returned summaries { reported == summaries }
   }
 
@@ -137,7 +145,8 @@ fn run(options: Options) -> u8 {
 
   // Every program is read first, so that a mistake in one is found before any current flows.
   programs = options.programs.map(file => read_program(file))
-  files = create_output(options.out, programs.size)
+  folder = options.out else panic("only a rehearsal can go without --out")
+  files = create_output(folder, programs.size)
 
   summaries = with Supply = Ledger.new(options.limit),
       Cells = Rack.new(Clock.monotonic()),
@@ -153,10 +162,52 @@ fn run(options: Options) -> u8 {
   exit_code
 }
 
+// Returns the channels' summaries, and whether their files were synced.
+fn write_rehearsal(
+  folder: cli.File,
+  programs: Programs,
+  limit: Microamps,
+  settings: Settings,
+) -> (List<Summary>, Bool) {
+  // A signal that has already come is recorded in the files.
+  var files = as_cleanup(() => create_output(folder, programs.size))
+  files.start = rehearsal.start
+  rehearsed = with Recorder = files { rehearsal.run(programs, limit, settings) }
+
+  as_cleanup(() => files.sync()) catch e {
+    _ = report(lost_output, e.unquoted())
+    return (rehearsed.summaries, false)
+  }
+
+  (rehearsed.summaries, true)
+}
+
+fn rehearse(options: Options) -> u8 {
+  programs = options.programs.map(file => read_program(file))
+  settings = Settings { patience: options.patience, cutoff: options.cutoff }
+
+  // The figures come first, so that one that's too large is found before anything is written.
+  predicted = forecast.make(programs, options.limit, settings) catch e {
+    fail Failure { exit_code: bad_input, message: "too large to rehearse exactly: {e.message}" }
+  }
+
+  (summaries, is_synced) = match options.out {
+    some(folder) => write_rehearsal(folder, programs, options.limit, settings)
+    none => (copy predicted.summaries, true)
+  }
+
+  is_written = is_synced and not summaries.any(summary => summary.ending is :write_failed(_))
+  figures = if is_written and tasks.yield_now() { predicted.report() } else { "" }
+  exit_code = report_channels(summaries, figures)
+  if is_synced { exit_code } else { lost_output }
+}
+
 fn main() -> u8 {
   options = cli.read<Options>("current-budget") catch e { return cli.report(e) }
   (exit_code, received) = sockets.until_signal([:int, :term, :hup], 5s, () => {
-    run(options) catch failure { report(failure.exit_code, failure.message) }
+    (if options.rehearse { rehearse(options) } else { run(options) }) catch failure {
+      report(failure.exit_code, failure.message)
+    }
   })
 
   if received is some(signal) { Signals.exit_with_signal(signal) }

@@ -254,3 +254,186 @@ test "whatever fails, a run that exits with 0 has written everything" with scena
     }
   })
 }
+
+fn write_program(name: Str, rows: Str) {
+  write_file(name, "current_ua,duration_ms\n" + rows.replace(" ", "\n"))
+}
+
+test "an overnight run is rehearsed without waiting" with scenarios {
+  with_tool(() => {
+    write_program("a.csv", "600,1800000 0,7200000 600,1800000 0,7200000")
+    write_program("b.csv", "-700,1800000 0,7200000 -700,1800000 0,7200000")
+    write_program("c.csv", "300,14400000")
+    command = "--rehearse --limit 1000 --patience 1h a.csv b.csv c.csv"
+    result = run_command(command)
+    expect result.exit_code == 0 and result.stderr == ""
+    expect result.stdout.lines() == [
+      "channel 1: 4 ran, 0 skipped, finished",
+      "channel 2: 4 ran, 0 skipped, finished",
+      "channel 3: 1 ran, 0 skipped, finished",
+      "channel 1: ended 18000000.000 ms, waited 0.000 ms, charge 2160000000 nC, planned 2160000000 nC",
+      "channel 2: ended 19800000.000 ms, waited 1800000.000 ms, charge -2520000000 nC, planned -2520000000 nC",
+      "channel 3: ended 14400000.000 ms, waited 0.000 ms, charge 4320000000 nC, planned 4320000000 nC",
+      "supply: peak 1000 uA, no waits from 1600 uA",
+    ]
+  })
+}
+
+test "a rehearsal shows a skip that took half of a balanced pair" with scenarios {
+  with_tool(() => {
+    write_program("a.csv", "800,100")
+    write_program("b.csv", "500,20 -500,20")
+    command = "--rehearse --limit 1000 --patience 99ms a.csv b.csv"
+    result = run_command(command)
+    expect result.exit_code == 0 and result.stderr == ""
+    expect result.stdout.lines() == [
+      "channel 1: 1 ran, 0 skipped, finished",
+      "channel 2: 1 ran, 1 skipped, finished",
+      "channel 1: ended 100.000 ms, waited 0.000 ms, charge 80000 nC, planned 80000 nC",
+      "channel 2: ended 120.000 ms, waited 100.000 ms, charge -10000 nC, planned 0 nC",
+      "supply: peak 800 uA, no waits from 1300 uA",
+    ]
+  })
+}
+
+test "a rehearsal with --out writes the usual files, and a second one is refused" with scenarios {
+  with_tool(() => {
+    write_program("a.csv", "800,100")
+    write_program("b.csv", "500,20 -500,20")
+    command = "--rehearse --limit 1000 --patience 100ms --out results a.csv b.csv"
+    result = run_command(command)
+    expect result.exit_code == 0 and result.stderr == ""
+    expect result.stdout.lines() == [
+      "channel 1: 1 ran, 0 skipped, finished",
+      "channel 2: 2 ran, 0 skipped, finished",
+      "channel 1: ended 100.000 ms, waited 0.000 ms, charge 80000 nC, planned 80000 nC",
+      "channel 2: ended 140.000 ms, waited 100.000 ms, charge 0 nC, planned 0 nC",
+      "supply: peak 800 uA, no waits from 1300 uA",
+    ]
+
+    expect run_command(command) == refused("results: isn't empty")
+    expect read_file("results/log.csv") == """
+      time_ms,channel,step,event,requested_ua,waited_ms,supply_reserved_ua
+      0.000,2,1,waiting,500,0.000,800
+      100.000,2,1,granted,500,100.000,500
+
+      """
+    expect read_file("results/channel-2.csv") == """
+      step,outcome,requested_ua,drawn_ua,waited_ms,start_ms,end_ms,start_mv,end_mv
+      1,ran,500,500,100.000,100.000,120.000,5.000,14.063
+      2,ran,-500,-500,0.000,120.000,140.000,4.063,-6.643
+
+      """
+  })
+}
+
+test "in a rehearsal, a small pulse can take current that a large one was about to get"
+    with scenarios {
+  with_tool(() => {
+    write_program("a.csv", "500,100")
+    write_program("b.csv", "500,100")
+    write_program("c.csv", "1000,50")
+    write_program("d.csv", "0,10 400,200")
+    command = "--rehearse --limit 1000 --patience 250ms a.csv b.csv c.csv d.csv"
+    result = run_command(command)
+    expect result.exit_code == 0 and result.stderr == ""
+    expect result.stdout.lines() == [
+      "channel 1: 1 ran, 0 skipped, finished",
+      "channel 2: 1 ran, 0 skipped, finished",
+      "channel 3: 0 ran, 1 skipped, finished",
+      "channel 4: 2 ran, 0 skipped, finished",
+      "channel 1: ended 100.000 ms, waited 0.000 ms, charge 50000 nC, planned 50000 nC",
+      "channel 2: ended 100.000 ms, waited 0.000 ms, charge 50000 nC, planned 50000 nC",
+      "channel 3: ended 250.000 ms, waited 250.000 ms, charge 0 nC, planned 50000 nC",
+      "channel 4: ended 300.000 ms, waited 90.000 ms, charge 80000 nC, planned 80000 nC",
+      "supply: peak 1000 uA, no waits from 2400 uA",
+    ]
+  })
+}
+
+test "a rehearsal counts waits of no length, and reports an empty program" with scenarios {
+  with_tool(() => {
+    write_program("a.csv", "300,10 700,10")
+    write_program("b.csv", "-700,10 1001,5 -400,5 -300,10")
+    write_program("c.csv", "")
+    command = "--rehearse --limit 1000 --patience 0s a.csv b.csv c.csv"
+    result = run_command(command)
+    expect result.exit_code == 0 and result.stderr == ""
+    expect result.stdout.lines() == [
+      "channel 1: 2 ran, 0 skipped, finished",
+      "channel 2: 2 ran, 2 skipped, finished",
+      "channel 3: 0 ran, 0 skipped, finished",
+      "channel 1: ended 20.000 ms, waited 0.000 ms, charge 10000 nC, planned 10000 nC",
+      "channel 2: ended 20.000 ms, waited 0.000 ms, charge -10000 nC, planned -6995 nC",
+      "channel 3: ended 0.000 ms, waited 0.000 ms, charge 0 nC, planned 0 nC",
+      "supply: peak 1000 uA, no waits from 1701 uA",
+    ]
+  })
+}
+
+test "a rehearsal cuts a pulse off to the microsecond" with scenarios {
+  with_tool(() => {
+    write_program("a.csv", "50000,1000 100,10")
+    write_program("b.csv", "-20000,300")
+    command = "--rehearse --limit 60000 --cutoff 4200 a.csv b.csv"
+    result = run_command(command)
+    expect result.exit_code == 1 and result.stderr == ""
+    expect result.stdout.lines() == [
+      "channel 1: 0 ran, 0 skipped, cut off",
+      "channel 2: 1 ran, 0 skipped, finished",
+      "channel 1: ended 134.707 ms, waited 0.000 ms, charge 6735350 nC, planned 50001000 nC",
+      "channel 2: ended 434.707 ms, waited 134.707 ms, charge -6000000 nC, planned -6000000 nC",
+      "supply: peak 50000 uA, no waits from 70000 uA",
+    ]
+  })
+}
+
+test "a real run still needs --out" with scenarios {
+  with_tool(() => {
+    expect run_command("--limit 1000 long.csv") == refused("--out is needed (see --help)")
+  })
+}
+
+test "a bad program or a figure that's too large stops a rehearsal before it writes"
+    with scenarios {
+  (rows, message) = each(
+    ("500,0", "a.csv: duration_ms: must be at least 1, on line 2"),
+    (
+      "{Int.max_value()},1",
+      "too large to rehearse exactly: the limit for no waits is 2^63 uA or more",
+    ),
+  )
+  with_tool(() => {
+    write_program("a.csv", rows)
+    expect run_command("--rehearse --limit 1000 --out out long.csv a.csv") == refused(message)
+    expect read_file("out/log.csv") is none
+  })
+}
+
+test "whatever fails, a rehearsal prints its figures only if it has saved everything"
+    with scenarios {
+  with_tool(() => {
+    result = simulate(() => run_command("--rehearse --limit 1000 --out out long.csv short.csv"))
+    if result.exit_code == 0 { expect result.stdout.lines().size == 5 }
+    if result.stdout.contains("ended") {
+      main_host().power_loss()
+      expect log_events() == ["2 2 waiting -500 600", "2 2 skipped -500 600"]
+      expect columns("out/channel-1.csv", [1]) == ["ran"]
+      expect columns("out/channel-2.csv", [1]) == ["ran", "skipped", "ran"]
+    }
+  })
+}
+
+test "a disk that fills ends a rehearsal's channel, and no figures are printed" with scenarios {
+  with_tool(() => {
+    write_program("many.csv", "1,1 ".repeat(100))
+    write_program("one.csv", "1,1")
+    main_host().edit_disk(disk => disk.free_bytes = 1000)
+    result = run_command("--rehearse --limit 1000 --out out many.csv one.csv")
+
+    ran = columns("out/channel-1.csv", [1]).size
+    expect result.exit_code == 3 and 0 < ran < 100
+    expect result.stdout
+      == "channel 1: {ran} ran, 0 skipped, failed to write\nchannel 2: 1 ran, 0 skipped, finished\n"
+  })
+}

@@ -14,7 +14,7 @@ pub type Output {
   folder: Path,
   log_file: io.File,
   trace_files: List<io.File>,
-  start: MonotonicTime,
+  pub start: MonotonicTime,  // The rows' times count from this.
 }
 
 // The folder has to be new or empty, so that a run can't overwrite a program or an earlier result.

@@ -1,4 +1,5 @@
 import io
+import ./forecast
 
 const stop = tasks.Notify.new()
 
@@ -154,6 +155,241 @@ test "a stop at any point is recorded by each channel that hasn't ended" {
       expect stops == 1 and rows.last()?.outcome == :stopped
     } else {
       expect stops == 0 and rows.size == 2
+    }
+  }
+}
+
+// The ticket's rules, followed word for word, with no Ledger, Rack or agenda. Times are in µs.
+type PlainState = asking | waiting | pulsing | ended
+
+type PlainChannel {
+  steps: List<Step>,
+  done: Int = 0,
+  state: PlainState,
+  due: Int = 0,
+  asked_at: Int = 0,
+  began_at: Int = 0,
+  layer_mv: F64 = 0.0,
+  layer_at: Int = 0,
+  waited: Int = 0,
+  picocoulombs: Int = 0,
+  rows: List<Text> = [],
+}
+
+fn PlainChannel.current(self) -> Int { @steps[@done].current }
+
+fn plain_layer_mv(from: F64, current: Int, micros: Int) -> F64 {
+  left = (-F64(micros) / 100_000.0).exp()
+  from * left + F64(current) / 10.0 * (1.0 - left)
+}
+
+fn PlainChannel.pass(edit self, current: Int, now: Int) {
+  @layer_mv = plain_layer_mv(@layer_mv, current, now - @layer_at)
+  @layer_at = now
+}
+
+fn PlainChannel.is_past(self, cutoff: Int?, micros: Int) -> Bool {
+  mv = F64(@current()) / 100.0 + plain_layer_mv(@layer_mv, @current(), micros)
+  cutoff is some(edge) and mv.abs() > F64(edge)
+}
+
+fn PlainChannel.begin(edit self, now: Int, cutoff: Int?) {
+  @pass(0, now)
+  var length = 0
+  if not @is_past(cutoff, 0) {
+    for stride in [1000, 30, 1] {
+      while length < @steps[@done].duration_ms * 1000 and not @is_past(cutoff, length + stride) {
+        length += stride
+      }
+    }
+  }
+
+  @state = :pulsing
+  @began_at = now
+  @due = now + length
+}
+
+fn PlainChannel.record(edit self, outcome: Str, drawn: Int) {
+  waited = @began_at - @asked_at
+  @rows.push("{@done + 1} {outcome} {drawn} {waited} {@began_at} {@due}")
+  @waited += waited
+  @picocoulombs += drawn * (@due - @began_at)
+  @done += 1
+  @state = if outcome == "cut_off" or @done == @steps.size { :ended } else { :asking }
+}
+
+type PlainRun { channels: List<PlainChannel>, log: List<Text> = [], peak: Int = 0 }
+
+fn PlainRun.total(self) -> Int {
+  @channels.sum(each => if each.state is :pulsing { each.current().abs() } else { 0 })
+}
+
+fn PlainRun.note(edit self, now: Int, channel: Int, step: Int, event: Str) {
+  @log.push("{now} {channel} {step} {event} {@total()}")
+}
+
+fn PlainRun.first_due(self, now: Int) -> Int? {
+  for state in [PlainState.pulsing, :waiting, :asking] {
+    found = @channels.find_where(each => each.state == state and each.due == now)
+    if found is not none { return found }
+  }
+
+  none
+}
+
+fn plain_run(programs: Programs, limit: Int, settings: Settings) -> PlainRun {
+  var plain = PlainRun {
+    channels: programs.map(steps => {
+      PlainChannel { steps, state: if steps.is_empty() { :ended } else { :asking } }
+    }),
+  }
+
+  var line = List<Int>()
+  while plain.channels.filter(each => each.state is not :ended).map(each => each.due).min()
+      is some(now) {
+    at = plain.first_due(now) else panic("something is due at the earliest time")
+    step = plain.channels[at].done + 1
+    current = plain.channels[at].current()
+
+    if plain.channels[at].state is :pulsing {
+      length = now - plain.channels[at].began_at
+      is_whole = length == programs[at][step - 1].duration_ms * 1000
+      plain.channels[at].pass(current, now)
+      plain.channels[at].record(
+        if is_whole { "ran" } else { "cut_off" },
+        if length > 0 { current } else { 0 },
+      )
+
+      var granted = List<Int>()
+      for other in line {
+        if plain.total() + plain.channels[other].current().abs() <= limit {
+          plain.channels[other].begin(now, settings.cutoff)
+          granted.push(other)
+        }
+      }
+
+      line.retain(other => not granted.has(other))
+      if not is_whole { plain.note(now, at, step, "cut_off") }
+      for other in granted {
+        plain.note(now, other, plain.channels[other].done + 1, "granted")
+      }
+    } else if plain.channels[at].state is :waiting {
+      line.retain(other => other != at)
+      plain.channels[at].began_at = now
+      plain.channels[at].record("skipped", 0)
+      plain.note(now, at, step, "skipped")
+    } else if plain.total() + current.abs() <= limit {
+      plain.channels[at].asked_at = now
+      plain.channels[at].begin(now, settings.cutoff)
+    } else {
+      line.push(at)
+      plain.channels[at].asked_at = now
+      plain.channels[at].state = :waiting
+      plain.channels[at].due = now + settings.patience.micros()
+      plain.note(now, at, step, "waiting")
+    }
+
+    plain.peak = max(plain.peak, plain.total())
+  }
+
+  plain
+}
+
+// These sizes make pulses compete, fill the supply exactly, exceed it and end at the same time. The
+// cutoffs stop some pulses partway, and keep others from beginning.
+type Hundreds = Int where -11 <= it <= 11
+type Ticks = Int where 1 <= it <= 4
+type Plan = List<(Hundreds, Ticks)> where it.size <= 5
+type PatienceTicks = Int where 0 <= it <= 8
+type LowCutoff = Int where 1 <= it <= 50
+data Experiment { plans: [Plan; 8], patience: PatienceTicks, cutoff: LowCutoff? }
+
+fn Experiment.programs(self) -> Programs {
+  @plans.map(plan => steps(plan.map(((hundreds, ticks)) => (hundreds * 100, ticks * 10))))
+}
+
+fn Experiment.settings(self) -> Settings {
+  Settings { patience: 10ms * @patience, cutoff: @cutoff }
+}
+
+fn micros(time: MonotonicTime) -> Int { (time - start).micros() }
+
+test "the traces and the log agree with a plain model" (experiment: Experiment) {
+  plain = plain_run(experiment.programs(), 1000, experiment.settings())
+  _ = run(experiment.programs(), 1000, experiment.settings())
+
+  expect plain.log == Recorder.events.map(event => {
+    step = "{event.place.channel} {event.place.number}"
+    "{micros(event.at)} {step} {event.kind.name} {event.supply_reserved}"
+  })
+
+  for channel, expected in plain.channels {
+    expect expected.rows == Recorder.rows.filter(row => row.place.channel == channel).map(row => {
+      times = "{row.waited.micros()} {micros(row.reading.start)} {micros(row.reading.end)}"
+      "{row.place.number} {row.outcome.name} {row.reading.drawn} {times}"
+    })
+  }
+}
+
+test "the report agrees with a plain model" (experiment: Experiment) {
+  plain = plain_run(experiment.programs(), 1000, experiment.settings())
+  lines = forecast.make(experiment.programs(), 1000, experiment.settings()).report().lines()
+
+  expect lines.size == 9 and lines[8].starts_with("supply: peak {plain.peak} uA, ")
+  for channel, expected in plain.channels {
+    ended = (F64(expected.due) / 1000.0).to_fixed(3)
+    waited = (F64(expected.waited) / 1000.0).to_fixed(3)
+    charge = expected.picocoulombs.sign() * (expected.picocoulombs.abs() / 1000)
+    planned = expected.steps.sum(step => step.current * step.duration_ms)
+    expect lines[channel]
+      == "channel {channel + 1}: ended {ended} ms, waited {waited} ms, "
+        + "charge {charge} nC, planned {planned} nC"
+  }
+}
+
+test "no step waits at the limit for no waits, and some step does at 1 µA less" (
+  experiment: Experiment,
+  limit: u16,
+) {
+  enough = forecast.make(experiment.programs(), Int(limit), experiment.settings()).no_waits_from
+  _ = run(experiment.programs(), enough, experiment.settings())
+  expect not Recorder.events.any(event => event.kind is :waiting)
+
+  if enough > 0 {
+    _ = run(experiment.programs(), enough - 1, experiment.settings())
+    expect Recorder.events.any(event => event.kind is :waiting)
+  }
+}
+
+// What the traces say that the cells drew at this time.
+fn drawn_at(time: MonotonicTime) -> Int {
+  Recorder.rows
+    .filter(row => row.reading.start <= time < row.reading.end)
+    .sum(row => row.reading.drawn.abs())
+}
+
+test "by the traces alone, no supply or cell is overdriven, and nobody waits for spare current" (
+  experiment: Experiment,
+) {
+  settings = experiment.settings()
+  _ = run(experiment.programs(), 1000, settings)
+
+  expect Recorder.events.map(event => event.at).is_sorted()
+  for row in Recorder.rows {
+    reading = row.reading
+    expect drawn_at(reading.start) <= 1000
+    expect row.waited <= settings.patience
+    if row.outcome is :skipped { expect row.waited == settings.patience }
+    if settings.cutoff is some(mv) {
+      expect max(reading.start_mv.abs(), reading.end_mv.abs()) <= F64(mv)
+    }
+
+    // The current only falls when a pulse ends.
+    asked_at = reading.start - row.waited
+    for time in Recorder.rows.map(other => other.reading.end) + [asked_at] {
+      if asked_at <= time < reading.start {
+        expect drawn_at(time) + row.place.requested.abs() > 1000
+      }
     }
   }
 }

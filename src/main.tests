@@ -437,3 +437,26 @@ test "a disk that fills ends a rehearsal's channel, and no figures are printed" 
       == "channel 1: {ran} ran, 0 skipped, failed to write\nchannel 2: 1 ran, 0 skipped, finished\n"
   })
 }
+
+test "a rehearsal gives the same bytes whenever it's run, and however late it wakes"
+    with scenarios {
+  with_tool(() => {
+    outputs = ["first", "second"].map(folder => {
+      wait(1234567us)
+      result = simulate(only: [], () => {
+        run_command(
+          "--rehearse --limit 1000 --cutoff 60 --out {folder} short.csv long.csv long.csv"
+        )
+      })
+
+      expect result.exit_code == 1
+      tables = ["log", "channel-1", "channel-2", "channel-3"].map(name => {
+        read_file("{folder}/{name}.csv") else panic("the rehearsal should have written this")
+      })
+
+      (result.stdout, tables)
+    })
+
+    expect outputs[0] == outputs[1]
+  })
+}

@@ -75,7 +75,7 @@ fn create_table(path: Path, header: Str) -> io.File {
 // Every cell is a number or a fixed word, so none needs quotes.
 fn add_row(file: io.File, cells: [Text]) {
   size = file.size()
-  file.add(cells.join(",") + "\n") catch e {
+  file.write_at(size, cells.join(",") + "\n") catch e {
     // Half a row would run into the next one that another channel logs.
     file.resize(size) catch _ {}  // `e` is the failure to report.
     fail e

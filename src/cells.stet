@@ -47,12 +47,20 @@ fn Cell.is_within(self, cutoff: Millivolts, elapsed: Duration) -> Bool {
 // Returns the most whole microseconds of `duration` that keep the potential within the cutoff.
 // `time_to_cutoff` is rounded either way, so this searches the potentials that a trace would show.
 fn Cell.time_within(self, cutoff: Millivolts, duration: Duration) -> Duration {
+  claim if duration > 0s { 0s <= result <= duration }
+  claim if result > 0s { @is_within(cutoff, 0s) and @is_within(cutoff, result) }
+  claim if result < duration {
+    not @is_within(cutoff, 0s) or not @is_within(cutoff, result + 1us)
+  }
+
   if not @is_within(cutoff, 0s) { return 0s }
   if @is_within(cutoff, duration) { return duration }
 
   // The potential only moves one way during a pulse, so it passes the cutoff just once.
   var within = 0s, past = duration
   while past - within > 1us {
+    invariant not @is_within(cutoff, past)
+
     middle = within + (past - within) / 2
     if @is_within(cutoff, middle) { within = middle } else { past = middle }
   }

@@ -49,6 +49,8 @@ fn no_waits_from(programs: Programs, settings: Settings) -> Microamps {
 }
 
 fn planned_nanocoulombs(steps: [Step]) -> i128 {
+  claim if succeeds { result == steps.sum(step => step.current * step.duration_ms) }
+
   var total: i128 = 0
   for step in steps {
     total =

@@ -182,7 +182,35 @@ fn write_rehearsal(
   (rehearsed.summaries, true)
 }
 
+// A signal is only noticed at a wait, and a claim can't ask what `tasks.yield_now` returned.
+fn has_signal_come() -> Bool { not tasks.yield_now() }
+
+spec fn is_as_given(options: Options, limit: Microamps, settings: Settings) -> Bool {
+  limit == options.limit
+    and settings.patience == options.patience
+    and settings.cutoff == options.cutoff
+}
+
 fn rehearse(options: Options) -> u8 {
+  // The figures and the files are both for the user's limit, patience and cutoff.
+  claim before forecast.make(_, limit, settings) { is_as_given(options, limit, settings) }
+  claim before write_rehearsal(_, _, limit, settings) { is_as_given(options, limit, settings) }
+
+  // Without --out nothing is written, and nor is it before the figures are known to fit.
+  claim before Output.create(_, _) { options.out is not none and forecast.make returned _ }
+
+  // No figures are printed after a failed write or a signal.
+  claim before report_channels(summaries, figures) {
+    figures == ""
+      or (has_signal_come returned false
+        and Output.sync never failed
+        and not summaries.any(summary => summary.ending is :write_failed(_)))
+  }
+
+  claim if succeeds {
+    last report_channels returned code and result == if Output.sync failed _ { 3 } else { code }
+  }
+
   programs = options.programs.map(file => read_program(file))
   settings = Settings { patience: options.patience, cutoff: options.cutoff }
 
@@ -197,7 +225,7 @@ fn rehearse(options: Options) -> u8 {
   }
 
   is_written = is_synced and not summaries.any(summary => summary.ending is :write_failed(_))
-  figures = if is_written and tasks.yield_now() { predicted.report() } else { "" }
+  figures = if is_written and not has_signal_come() { predicted.report() } else { "" }
   exit_code = report_channels(summaries, figures)
   if is_synced { exit_code } else { lost_output }
 }

@@ -43,14 +43,31 @@ type Bench {
   now: MonotonicTime = start,
 }
 
+fn Bench.is_granted(self, turn: Turn) -> Bool {
+  turn.stage is :waiting(_, _) and not @ledger.is_waiting(turn.place.channel)
+}
+
+spec fn comes_before(a: Turn, b: Turn) -> Bool {
+  if a.due != b.due { return a.due < b.due }
+  if (a.stage is :pulsing(_, _)) != (b.stage is :pulsing(_, _)) { return a.stage is :pulsing(_, _) }
+  if (a.stage is :asking) != (b.stage is :asking) { return b.stage is :asking }
+  a.place.channel < b.place.channel
+}
+
 // Returns the position of the next turn, and its time. A channel that was just granted current
 // doesn't wait for its turn to be due. The agenda lists waiting channels from the oldest.
 fn Bench.next_turn(self, agenda: [Turn]) -> (Int, MonotonicTime)? {
-  granted = agenda.find_where(turn => {
-    turn.stage is :waiting(_, _) and not @ledger.is_waiting(turn.place.channel)
-  })
+  claim (result is none) == agenda.is_empty()
+  claim if result is some((at, time)) {
+    0 <= at < agenda.size
+      and if agenda.any(turn => @is_granted(turn)) {
+        @is_granted(agenda[at]) and time == @now
+      } else {
+        time == agenda[at].due and every other in agenda { not comes_before(other, agenda[at]) }
+      }
+  }
 
-  if granted is some(at) { return (at, @now) }
+  if agenda.find_where(turn => @is_granted(turn)) is some(at) { return (at, @now) }
   first = try agenda.find_min_by(turn => turn.order())
   (first, agenda[first].due)
 }
@@ -181,6 +198,14 @@ fn Bench.stop(edit self, take turn: Turn) {
 
 // A failed write ends only its channel, so it's returned in the summary.
 pub fn run(programs: Programs, limit: Microamps, settings: Settings) -> Rehearsed {
+  // Nothing from outside can change what happens, but for a stop or a failed write.
+  claim never uses Clock
+  claim never uses Random
+
+  claim before Ledger.new(used) { used == limit and not Ledger.new called }
+  claim before Recorder.log(event) { event.supply_reserved <= limit }
+  claim result.peak <= limit
+
   var bench = Bench {
     programs,
     settings,

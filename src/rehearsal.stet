@@ -172,8 +172,47 @@ fn Bench.end_wait(edit self, take ticket: Ticket, place: Place, waited: Duration
   @begin_pulse(take reservation, place, waited)
 }
 
+// A pulse that isn't cut off lasts exactly its duration, and a skip comes exactly at the patience.
+spec fn is_exact(row: TraceRow, programs: [List<Step>], settings: Settings) -> Bool {
+  if row.outcome is :skipped { return row.waited == settings.patience }
+  row.outcome is not :ran or row.reading.end - row.reading.start == duration_of(row.place, programs)
+}
+
+spec fn duration_of(place: Place, programs: [List<Step>]) -> Duration? {
+  steps = try programs.get(place.channel)
+  step = try steps.get(place.number - 1)
+  step.duration()
+}
+
+// The turn is due when its step should end.
+spec fn is_on_time(turn: Turn, programs: [List<Step>], settings: Settings) -> Bool {
+  match turn.stage {
+    :pulsing(_, row) => row.outcome is :cut_off
+      or (row.outcome is :ran
+        and duration_of(row.place, programs) is some(duration)
+        and turn.due == row.reading.start + duration)
+    :waiting(ticket, since) =>
+      ticket.channel == turn.place.channel and turn.due == since + settings.patience
+    :asking => true
+  }
+}
+
 // Returns the channel's next turn, unless it has ended.
 fn Bench.take_turn(edit self, take turn: Turn) -> Turn? {
+  proved require @settings.patience >= 0s and is_on_time(turn, @programs, @settings)
+  proved require @is_granted(turn) or @now == turn.due < end_of_clock
+  claim before Recorder.trace(row) { is_exact(row, old @programs, old @settings) }
+  claim before Recorder.log(event) {
+    event.at == old @now and event.supply_reserved <= old @ledger.limit
+  }
+
+  claim if succeeds and result is some(next) {
+    next.due >= @now and is_on_time(next, @programs, @settings)
+  }
+
+  claim @now == old @now and identical(@programs, old @programs) and @settings == old @settings
+  claim @ledger.limit == old @ledger.limit
+
   Turn { place, stage, .. } = take turn
   match take stage {
     :pulsing(reservation, begun) => @end_step(@end_pulse(take reservation, begun))
@@ -198,6 +237,8 @@ fn Bench.stop(edit self, take turn: Turn) {
 
 // A failed write ends only its channel, so it's returned in the summary.
 pub fn run(programs: Programs, limit: Microamps, settings: Settings) -> Rehearsed {
+  require settings.patience >= 0s
+
   // Nothing from outside can change what happens, but for a stop or a failed write.
   claim never uses Clock
   claim never uses Random
@@ -205,6 +246,12 @@ pub fn run(programs: Programs, limit: Microamps, settings: Settings) -> Rehearse
   claim before Ledger.new(used) { used == limit and not Ledger.new called }
   claim before Recorder.log(event) { event.supply_reserved <= limit }
   claim result.peak <= limit
+  claim before Recorder.trace(row) { is_exact(row, programs, settings) }
+
+  // The log is in time order.
+  claim before Recorder.log(event) {
+    every Recorder.log(earlier) returned _ { earlier.at <= event.at }
+  }
 
   var bench = Bench {
     programs,
@@ -216,11 +263,18 @@ pub fn run(programs: Programs, limit: Microamps, settings: Settings) -> Rehearse
 
   var agenda = List<Turn>()
   for channel in 0..programs.size {
+    invariant every turn in agenda { turn.due == start and turn.stage is :asking }
+
     if take bench.step_after(channel, 0) is some(turn) { agenda.push(take turn) }
   }
 
   var peak: Microamps = 0, ran_out_of_clock = false
   while tasks.yield_now() and bench.next_turn(agenda) is some((at, time)) {
+    invariant identical(bench.programs, programs[..]) and bench.settings == settings
+    invariant every turn in agenda { turn.due >= bench.now }
+    invariant every turn in agenda { is_on_time(turn, bench.programs, bench.settings) }
+    invariant every Recorder.log(event) returned _ { event.at <= bench.now }
+
     if time == end_of_clock {
       ran_out_of_clock = true
       break

@@ -70,6 +70,15 @@ pub data Forecast {
 }
 
 pub fn make(programs: Programs, limit: Microamps, settings: Settings) -> Forecast {
+  // Only the limit differs between the passes, and the reported one has the limit that was given.
+  claim before rehearsal.run(_, _, used) { used == settings }
+  claim if succeeds {
+    last rehearsal.run(_, used, _) returned reported
+      and used == limit
+      and result.peak == reported.peak
+      and not reported.ran_out_of_clock
+  }
+
   planned = programs.map(steps => planned_nanocoulombs(steps))
   enough = no_waits_from(programs, settings)
 

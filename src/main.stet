@@ -194,7 +194,9 @@ spec fn is_as_given(options: Options, limit: Microamps, settings: Settings) -> B
 fn rehearse(options: Options) -> u8 {
   // The figures and the files are both for the user's limit, patience and cutoff.
   claim before forecast.make(_, limit, settings) { is_as_given(options, limit, settings) }
-  claim before write_rehearsal(_, _, limit, settings) { is_as_given(options, limit, settings) }
+  claim before rehearsal.run(_, limit, settings) {
+    if forecast.make returned _ { is_as_given(options, limit, settings) }
+  }
 
   // Without --out nothing is written, and nor is it before the figures are known to fit.
   claim before Output.create(_, _) { options.out is not none and forecast.make returned _ }

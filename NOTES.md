@@ -55,6 +55,8 @@ None.
 - The log is in that order. The grants that a pulse's end allows come straight after it, oldest
   first, and each of their rows has the total with all of them reserved.
 - A time or a figure that's too large is refused before anything is written.
+- A failed write changes when the other channels run. If that takes them past the clock's limit,
+  they're recorded as stopped.
 - After a failed write or sync, or a signal, only a real run's summary lines are printed.
 - The figures are worked out before the files are written, so a signal that comes early leaves every
   channel stopped at its first step.

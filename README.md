@@ -2,7 +2,8 @@
 
 Runs up to eight pulse programs at once, in real time, on simulated cells that share one supply.
 Before each pulse a channel reserves its current. If the supply can't spare it, the channel waits,
-and when its patience runs out it skips that pulse and goes on to the next.
+and when its patience runs out it skips that pulse and goes on to the next. A run can also be
+rehearsed on an exact clock, without waiting.
 
 ## Running it
 
@@ -32,9 +33,42 @@ The exit code is 0 if every program reached its end, even with skips. It's 1 if 
 `--cutoff`, 2 for a mistake in the command or a program, and 3 if a file or the printed summary
 couldn't be written, even if a cell also reached the cutoff.
 
+## Rehearsing a run
+
+    out/main --rehearse --limit 1000 --patience 500ms examples/*.csv
+
+A rehearsal runs on a clock that starts at 0, on which only pulses and waits take time. It gives the
+same report and files every time. NOTES.md has the order of things that happen at one instant.
+With `--out` it writes the usual traces and log, and without it nothing. Eight programs of 100,000
+steps take about a second, or several with `--out`.
+
+After the usual summary it prints a line for each channel, and one for the supply:
+
+    channel 7: ended 1000.000 ms, waited 700.000 ms, charge 20000 nC, planned 200000 nC
+    supply: peak 970 uA, no waits from 2120 uA
+
+- `ended` is when the channel's last recorded step ended.
+- `waited` is all its waits together, including those that ended in a skip.
+- `charge` is the net charge that its cell got, rounded toward zero, and `planned` is that of its
+  whole program. 1 µA for 1 ms is 1 nC.
+- `peak` is the most that was reserved at once, even for an instant.
+- `no waits from` is the smallest `--limit` at which no step would wait, even for no time.
+
+These lines are left out after a failed write or a signal. The exit codes are as in a real run.
+
+**Limits.** A rehearsal exits with 2 and a message, before it writes anything, unless:
+- It lasts less than 2^60 µs, which is about 36,000 years. So must the same rehearsal with no waits,
+  in which skipped pulses would run.
+- `no waits from` is less than 2^63 µA, which is about 9 × 10^18.
+- Each program's planned charge, added up step by step, stays within ±2^127 nC, or about 10^38.
+
+As in a real run, a cell's potential is worked out to about 15 digits, and that's what is compared
+with the cutoff.
+
 ## What's proved, and what isn't
 
-**Proved**
+**Proved of a real run.** A rehearsal keeps the same books and uses the same cells, so the lines
+about the total, requests, releases and switching a cell hold for it too.
 - There's one set of books, and its limit is the `--limit` that was parsed. The channels are given
   the parsed `--patience` and `--cutoff`.
 - The reserved total is the sum of what the channels hold. It's never over the limit or below zero.
@@ -62,6 +96,20 @@ couldn't be written, even if a cell also reached the cutoff.
   if any was cut off, or else 0.
 - A reservation can't be copied or forgotten, on any path. The compiler enforces this one.
 
+**Proved of a rehearsal**
+- The run that's reported and the run that's written have the parsed `--limit`, `--patience` and
+  `--cutoff`. Neither `peak` nor a total in the log is ever over the limit.
+- The channels' turns read no real clock and no random numbers.
+- Unless a channel has just been granted current, the next turn is the earliest, with ties in the
+  order that NOTES.md gives. The log is in time order.
+- A step that's recorded as run lasted exactly its duration, and one that's skipped waited exactly
+  the patience.
+- The search for a cut-off pulse's length gives a time at which the cell is within the cutoff, and
+  a microsecond later isn't. If it's past the cutoff from the start, that time is 0.
+- A program's planned charge is added up exactly.
+- No files are made without `--out`, or before the figures have been worked out. No figures are
+  printed once a channel has failed to write, a sync has failed or a signal has been noticed.
+
 **Where the proofs stop**
 - A proof can't follow the books from one task to another. So that they cover every reservation is
   proved in src/holders.stet, of the real books together with all that they've given out. That
@@ -78,9 +126,14 @@ collected after a wait, and a channel joins the line only once, with a request t
 **Only tested**
 - With all the channels running, what the cells draw stays within what's reserved, and nothing is
   left reserved at the end. Simulations check this through races, failed writes, cutoffs and stops.
-- That a wait lasts until patience runs out, that a channel wakes when it's granted current, and
-  that the recorded times and currents are the real ones.
+- That a real wait lasts until patience runs out, that a channel wakes when it's granted current,
+  and that the recorded times and currents are the real ones. The tests go up to a patience of 90
+  minutes and a cutoff of 48 V.
 - The cell's potentials, and that a pulse is cut off as it reaches the cutoff and no sooner. Both
   are compared with a plain model over whole runs.
+- The rest of a rehearsal: which steps run, wait or are cut off, the other figures, the limits above,
+  and how a failed write or a stop ends a channel. Whole rehearsals are compared with a plain model.
+- That a rehearsal repeats byte for byte, and that no step waits at `no waits from` while some step
+  does at 1 µA less.
 - Parsing the options and the programs, which file goes to which channel, writing the files and
   the summary, stopping at a signal, and the exit code that the program ends with.

@@ -44,8 +44,8 @@ None.
   ignored, and so is a row of nothing but spaces, tabs and commas. A duration is at least 1 ms.
 
 ## Other rules of a rehearsal
-- The clock starts at 0. A pulse lasts exactly its duration, a wait that ends in a skip lasts exactly
-  the patience, and nothing else takes time.
+- The clock starts at 0. A pulse lasts exactly its duration, a wait that ends in a skip lasts
+  exactly the patience, and nothing else takes time.
 - A pulse that's cut off lasts the most whole microseconds that keep its cell within the cutoff. If
   that's none, it's given its current and ends at that instant, having drawn nothing. Its current
   still counts towards `peak` and `no waits from`.

@@ -131,8 +131,9 @@ collected after a wait, and a channel joins the line only once, with a request t
   minutes and a cutoff of 48 V.
 - The cell's potentials, and that a pulse is cut off as it reaches the cutoff and no sooner. Both
   are compared with a plain model over whole runs.
-- The rest of a rehearsal: which steps run, wait or are cut off, the other figures, the limits above,
-  and how a failed write or a stop ends a channel. Whole rehearsals are compared with a plain model.
+- The rest of a rehearsal: which steps run, wait or are cut off, the other figures, the limits
+  above, and how a failed write or a stop ends a channel. Whole rehearsals are compared with a plain
+  model.
 - That a rehearsal repeats byte for byte, and that no step waits at `no waits from` while some step
   does at 1 µA less.
 - Parsing the options and the programs, which file goes to which channel, writing the files and

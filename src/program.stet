@@ -4,11 +4,16 @@ import ./supply { Current }
 
 pub type Milliseconds = Int where it >= 1, "must be at least 1"
 
-pub data Step { current: Current, duration_ms: Milliseconds }
+pub type Mark = yes | no
+
+pub data Step { current: Current, duration_ms: Milliseconds, joined: Mark? = none }
 
 pub Step is csv.Csv { current as "current_ua" }
 
 pub fn Step.duration(self) -> Duration { Duration.from_ms(@duration_ms) }
+
+// A joined step asks for its current as the pulse before it ends, ahead of the other channels.
+pub fn Step.is_joined(self) -> Bool { @joined is some(:yes) }
 
 const blank_row_chars = ascii_set(" \t,")
 
@@ -35,5 +40,6 @@ pub fn parse(text: Str) -> List<Step> {
   check_header(rows)
 
   options = csv.Options { header_rules: csv.HeaderRules { duplicate_names: :first } }
-  csv.decode_with<Step>(rows, options, records: csv.RecordOptions { trim_cells: true })
+  records = csv.RecordOptions { allow_missing: ["joined"], trim_cells: true }
+  csv.decode_with<Step>(rows, options, records: records)
 }

@@ -20,9 +20,31 @@ test "a row that only looks blank is ignored too" {
   expect parse(text) == [Step { current: 500, duration_ms: 20 }]
 }
 
+fn cells_of(step: Step) -> List<Text> {
+  ["{step.current}", "{step.duration_ms}", step.joined?.name else ""]
+}
+
 test "any steps that are written out are read back the same" (steps: List<Step>) {
+  rows = steps.map(step => cells_of(step).join(",") + "\n")
+  expect parse("current_ua,duration_ms,joined\n" + rows.join("")) == steps
+}
+
+test "without a column for it, no step is joined" (steps: List<Step>) {
   rows = steps.map(step => "{step.current},{step.duration_ms}\n")
-  expect parse("current_ua,duration_ms\n" + rows.join("")) == steps
+  parsed = parse("current_ua,duration_ms\n" + rows.join(""))
+  expect parsed == steps.map(step => Step { ..step, joined: none })
+  expect not parsed.any(step => step.is_joined())
+}
+
+test "only yes joins a step" {
+  steps = parse("joined ,current_ua,duration_ms\nyes,1,1\nno,1,1\n,1,1\n yes ,1,1\n ,1,1\n")
+  expect steps.map(step => step.is_joined()) == [true, false, false, true, false]
+}
+
+test "any other mark is a mistake, even on the first step" {
+  mark = each("maybe", "Yes", "NO", "y", "true", "1", "0")
+  expect problem_with("current_ua,duration_ms,joined\n\n600,20,{mark}\n")
+    == "joined: must be one of the allowed values (yes, no), on line 3"
 }
 
 test "a step of any length lasts as long as it says" (more_ms: u32) {
@@ -57,9 +79,10 @@ table Heading | text: Str {
 type OtherColumn = (u8, Heading)
 type BlankRow = (u8, List<Filler>)
 
-fn lines_of(steps: [Step], others: [OtherColumn], blanks: [BlankRow]) -> List<Text> {
-  var rows: List<List<Text>> = [["current_ua", "duration_ms"]]
-  for step in steps { rows.push(["{step.current}", "{step.duration_ms}"]) }
+fn lines_of(steps: [Step], columns: Int, others: [OtherColumn], blanks: [BlankRow]) -> List<Text> {
+  var rows: List<List<Text>> = [["current_ua", "duration_ms", "joined"]]
+  for step in steps { rows.push(cells_of(step)) }
+  for edit row in rows { row.truncate(columns) }
   for (at, heading) in others {
     for index, edit row in rows {
       row.insert(Int(at) % (row.size + 1), if index == 0 { heading.text } else { "7" })
@@ -79,7 +102,8 @@ test "other columns and blank rows, wherever they are, never change the steps" (
   others: List<OtherColumn>,
   blanks: List<BlankRow>,
 ) {
-  expect parse(lines_of(steps, others, blanks).join(each("\n", "\r\n"))) == steps
+  (columns, expected) = each((3, steps), (2, steps.map(step => Step { ..step, joined: none })))
+  expect parse(lines_of(steps, columns, others, blanks).join(each("\n", "\r\n"))) == expected
 }
 
 expect parse("current_ua,duration_ms\n").is_empty()
@@ -98,6 +122,11 @@ test "a program with two columns for its current or its duration is refused" {
 test "a mistake's line number counts the blank rows" {
   expect problem_with(",\ncurrent_ua,duration_ms\n \n\n500,\n")
     == "duration_ms: is empty, but must be a whole number, on line 5"
+}
+
+test "a program with two columns for joining is refused" {
+  expect problem_with("joined,current_ua,duration_ms,{each("", " ")}joined\nno,500,20,no\n")
+    == "two columns have the same name, on line 1"
 }
 
 fn problem_with_row(row: Str) -> Text { problem_with("current_ua,duration_ms\n{row}\n") }

@@ -103,7 +103,7 @@ test "back-to-back pulses don't keep a waiting channel out" {
 type LastMomentSupply {}
 
 LastMomentSupply is Supply {
-  forward try_reserve, release, join_line, leave_line, reserved, reserved_by
+  forward try_reserve, release, try_exchange, join_line, leave_line, reserved, reserved_by
 
   fn is_waiting(self, _channel: Channel) -> Bool { true }
 }
@@ -400,6 +400,15 @@ LockedLedger is Supply {
   }
 
   fn release(edit self, take reservation: Reservation) { @ledger.release(take reservation) }
+
+  fn try_exchange(
+    edit self,
+    take spent: Reservation,
+    channel: Channel,
+    current: Current,
+  ) -> Reservation? {
+    @ledger.try_exchange(take spent, channel, current)
+  }
 
   fn join_line(edit self, channel: Channel, current: Current) -> Ticket {
     @ledger.join_line(channel, current)

@@ -68,6 +68,18 @@ pub fn Holders.release(edit self, at: Int) {
   @ledger.release(@reservations.remove(at))
 }
 
+pub fn Holders.exchange(edit self, at: Int, current: Current) {
+  proved require 0 <= at < @reservations.size
+  claim never panics
+
+  channel = @reservations[at].channel
+  proof asks_at_most_once(@ledger.line, channel, promised_to(@tickets, channel))
+
+  if take @ledger.try_exchange(@reservations.remove(at), channel, current) is some(reservation) {
+    @reservations.push(take reservation)
+  }
+}
+
 proof fn asks_at_most_once(line: [Request], channel: Channel, amount: Int) {
   require line.count(request => request.channel == channel) <= 1
   require every request in line {

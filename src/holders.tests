@@ -2,7 +2,7 @@ const limit = 10
 
 // These sizes make requests compete, fill the supply exactly and exceed it.
 type Amount = Int where -11 <= it <= 11
-type Action = ask(Channel, Amount) | leave_line(u8) | release(u8)
+type Action = ask(Channel, Amount) | leave_line(u8) | release(u8) | exchange(u8, Amount)
 
 // The books as NOTES.md describes them: a list of requests, oldest first.
 data Entry { channel: Channel, amount: Int, is_granted: Bool = false }
@@ -16,6 +16,11 @@ fn PlainBooks.grant_what_fits(edit self) {
   for at in 0..@entries.size {
     if @total() + @entries[at].amount <= limit { @entries[at].is_granted = true }
   }
+}
+
+fn PlainBooks.release(edit self, channel: Channel, current: Int) {
+  entry = Entry { channel, amount: current.abs(), is_granted: true }
+  @entries.remove(@entries.find(entry) else panic("the plain books didn't grant this"))
 }
 
 fn take_action(action: Action, edit holders: Holders, edit books: PlainBooks) {
@@ -32,16 +37,17 @@ fn take_action(action: Action, edit holders: Holders, edit books: PlainBooks) {
     }
     :release(choice) => if holders.reservations.size > 0 {
       at = Int(choice) % holders.reservations.size
-      entry = Entry {
-        channel: holders.reservations[at].channel,
-        amount: holders.reservations[at].current.abs(),
-        is_granted: true,
-      }
-
+      books.release(holders.reservations[at].channel, holders.reservations[at].current)
       holders.release(at)
-      books.entries.remove(
-        books.entries.find(entry) else panic("the plain books didn't grant this")
-      )
+    }
+    :exchange(choice, current) => if holders.reservations.size > 0 {
+      at = Int(choice) % holders.reservations.size
+      channel = holders.reservations[at].channel
+      books.release(channel, holders.reservations[at].current)
+      holders.exchange(at, current)
+      if books.total() + current.abs() <= limit {
+        books.entries.push(Entry { channel, amount: current.abs(), is_granted: true })
+      }
     }
   }
 

@@ -30,6 +30,7 @@ pub const granted = tasks.Notify.new()
 pub shared port Supply = Ledger {
   try_reserve,
   release,
+  try_exchange,
   join_line,
   is_waiting,
   leave_line,
@@ -151,6 +152,35 @@ pub fn Ledger.release(edit self, take reservation: Reservation) {
       @line.push(request)
     }
   }
+}
+
+// Releases a reservation and asks for its channel's next one, ahead of the waiting requests. They
+// get whatever current is left, which is all of it if the request is refused.
+pub fn Ledger.try_exchange(
+  edit self,
+  take spent: Reservation,
+  channel: Channel,
+  current: Current,
+) -> Reservation? {
+  require spent.channel == channel and spent.current.abs() <= @held[channel]
+
+  freed = spent.current.abs()
+  amount = current.abs()
+  if not fits(amount, @total - freed, @limit) {
+    @release(take spent)
+    return none
+  }
+
+  // What both pulses need stays on the books, so only the difference changes hands.
+  Reservation { .. } = take spent
+  if amount < freed {
+    @release(Reservation { channel, current: freed - amount })
+  } else {
+    @held[channel] += amount - freed
+    @total += amount - freed
+  }
+
+  Reservation { channel, current }
 }
 
 pub fn Ledger.is_waiting(self, channel: Channel) -> Bool {

@@ -69,3 +69,31 @@ test "a request that fits doesn't wait behind one that doesn't" {
   ledger.release(take first)
   expect ledger.total == 0
 }
+
+test "an exchange comes before the line, which gets what's left" {
+  // Channel 3 holds 100 µA throughout, and channels 1 and 2 wait for 700 µA and 400 µA.
+  (next, held) = each(
+    (-600, [600, 0, 0, 100]),
+    (900, [900, 0, 0, 100]),
+    (500, [500, 0, 400, 100]),
+    (-200, [200, 700, 0, 100]),
+    (0, [0, 700, 0, 100]),
+    (-901, [0, 700, 0, 100]),
+    (Int.max_value(), [0, 700, 0, 100]),
+  )
+  var ledger = Ledger.new(1000)
+  first = ledger.reserve(0, 600)
+  other = ledger.reserve(3, 100)
+  older = ledger.join_line(1, 700)
+  newer = ledger.join_line(2, 400)
+
+  second = ledger.try_exchange(take first, 0, next)
+  expect ledger.held[..4] == held
+  expect (second is not none) == (next.abs() <= 900)
+
+  if take second is some(reservation) { ledger.release(take reservation) }
+  ledger.release(take other)
+  _ = ledger.was_granted(take older)
+  _ = ledger.was_granted(take newer)
+  expect ledger.total == 0
+}

@@ -460,3 +460,120 @@ test "a rehearsal gives the same bytes whenever it's run, and however late it wa
     expect outputs[0] == outputs[1]
   })
 }
+
+fn write_marked_program(name: Str, rows: Str) {
+  write_file(name, "current_ua,duration_ms,joined\n" + rows.replace(" ", "\n"))
+}
+
+test "a joined pair keeps its current between its halves" with scenarios {
+  with_tool(() => {
+    write_marked_program("a.csv", "600,20, -600,20,yes")
+    write_program("b.csv", "700,100")
+    result = run_command("--rehearse --limit 1000 --patience 50ms a.csv b.csv")
+    expect result.exit_code == 0 and result.stderr == ""
+    expect result.stdout.lines() == [
+      "channel 1: 2 ran, 0 skipped, finished",
+      "channel 2: 1 ran, 0 skipped, finished",
+      "channel 1: ended 40.000 ms, waited 0.000 ms, charge 0 nC, planned 0 nC",
+      "channel 2: ended 140.000 ms, waited 40.000 ms, charge 70000 nC, planned 70000 nC",
+      "supply: peak 700 uA, no waits from 1300 uA",
+    ]
+  })
+}
+
+test "what a joined step doesn't need goes at once to the requests that fit" with scenarios {
+  with_tool(() => {
+    write_file(
+      "a.csv",
+      "joined,note,duration_ms,current_ua\nno,strip,10,800\nyes,recover,40,-200\n",
+    )
+    write_program("b.csv", "700,20")
+    write_program("c.csv", "900,10")
+    result = run_command("--rehearse --limit 1000 --patience 100ms a.csv b.csv c.csv")
+    expect result.exit_code == 0 and result.stderr == ""
+    expect result.stdout.lines() == [
+      "channel 1: 2 ran, 0 skipped, finished",
+      "channel 2: 1 ran, 0 skipped, finished",
+      "channel 3: 1 ran, 0 skipped, finished",
+      "channel 1: ended 50.000 ms, waited 0.000 ms, charge 0 nC, planned 0 nC",
+      "channel 2: ended 30.000 ms, waited 10.000 ms, charge 14000 nC, planned 14000 nC",
+      "channel 3: ended 60.000 ms, waited 50.000 ms, charge 9000 nC, planned 9000 nC",
+      "supply: peak 900 uA, no waits from 2400 uA",
+    ]
+  })
+}
+
+test "any number of steps can be joined, even until another channel skips" with scenarios {
+  with_tool(() => {
+    write_marked_program("a.csv", "600,10, -600,10,yes 600,10,yes -600,10,yes 0,10,yes")
+    write_marked_program("b.csv", "500,5, -500,5,no")
+    result = run_command("--rehearse --limit 1000 --patience 25ms a.csv b.csv")
+    expect result.exit_code == 0 and result.stderr == ""
+    expect result.stdout.lines() == [
+      "channel 1: 5 ran, 0 skipped, finished",
+      "channel 2: 1 ran, 1 skipped, finished",
+      "channel 1: ended 50.000 ms, waited 0.000 ms, charge 0 nC, planned 0 nC",
+      "channel 2: ended 45.000 ms, waited 40.000 ms, charge -2500 nC, planned 0 nC",
+      "supply: peak 600 uA, no waits from 1100 uA",
+    ]
+  })
+}
+
+test "the mark means nothing on a first step or after a skip" with scenarios {
+  with_tool(() => {
+    write_program("a.csv", "800,100")
+    write_marked_program("b.csv", "500,20,yes -500,20,yes 500,20,yes")
+    write_program("c.csv", "0,70 600,10")
+    result = run_command("--rehearse --limit 1000 --patience 60ms a.csv b.csv c.csv")
+    expect result.exit_code == 0 and result.stderr == ""
+    expect result.stdout.lines() == [
+      "channel 1: 1 ran, 0 skipped, finished",
+      "channel 2: 2 ran, 1 skipped, finished",
+      "channel 3: 1 ran, 1 skipped, finished",
+      "channel 1: ended 100.000 ms, waited 0.000 ms, charge 80000 nC, planned 80000 nC",
+      "channel 2: ended 140.000 ms, waited 100.000 ms, charge 0 nC, planned 10000 nC",
+      "channel 3: ended 130.000 ms, waited 60.000 ms, charge 0 nC, planned 6000 nC",
+      "supply: peak 800 uA, no waits from 1400 uA",
+    ]
+  })
+}
+
+test "a joined step may be larger than the one before it" with scenarios {
+  with_tool(() => {
+    write_marked_program("a.csv", "300,30, -900,10,yes")
+    write_program("b.csv", "800,20")
+    result = run_command("--rehearse --limit 1000 --patience 100ms a.csv b.csv")
+    expect result.exit_code == 0 and result.stderr == ""
+    expect result.stdout.lines() == [
+      "channel 1: 2 ran, 0 skipped, finished",
+      "channel 2: 1 ran, 0 skipped, finished",
+      "channel 1: ended 40.000 ms, waited 0.000 ms, charge 0 nC, planned 0 nC",
+      "channel 2: ended 60.000 ms, waited 40.000 ms, charge 16000 nC, planned 16000 nC",
+      "supply: peak 900 uA, no waits from 1100 uA",
+    ]
+  })
+}
+
+test "a joined step can be cut off, and then the next doesn't run" with scenarios {
+  with_tool(() => {
+    write_marked_program("a.csv", "500,10, 500,1000,yes -500,10,yes")
+    write_program("b.csv", "700,10")
+    result = run_command("--rehearse --limit 1000 --patience 200ms --cutoff 40 a.csv b.csv")
+    expect result.exit_code == 1 and result.stderr == ""
+    expect result.stdout.lines() == [
+      "channel 1: 1 ran, 0 skipped, cut off",
+      "channel 2: 1 ran, 0 skipped, finished",
+      "channel 1: ended 120.397 ms, waited 0.000 ms, charge 60198 nC, planned 500000 nC",
+      "channel 2: ended 130.397 ms, waited 120.397 ms, charge 7000 nC, planned 7000 nC",
+      "supply: peak 700 uA, no waits from 1200 uA",
+    ]
+  })
+}
+
+test "a mark that isn't yes or no is reported with its file and line" with scenarios {
+  with_tool(() => {
+    write_marked_program("a.csv", "600,20, -600,20,maybe")
+    expect run_command("--rehearse --limit 1000 a.csv")
+      == refused("a.csv: joined: must be one of the allowed values (yes, no), on line 3")
+  })
+}

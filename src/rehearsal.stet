@@ -91,8 +91,7 @@ fn Bench.row_now(self, place: Place, outcome: Outcome, waited: Duration) -> Trac
   TraceRow { place, outcome, waited, reading }
 }
 
-// Records a step, and returns its channel's next turn, unless the channel has ended.
-fn Bench.end_step(edit self, row: TraceRow) -> Turn? {
+fn Bench.record(edit self, row: TraceRow) {
   match row.outcome {
     :ran => {}
     :skipped => @log(row.place, :skipped, row.waited)
@@ -109,7 +108,11 @@ fn Bench.end_step(edit self, row: TraceRow) -> Turn? {
     :cut_off => summary.ending = :cut_off
     :stopped => summary.ending = :stopped
   }
+}
 
+// Records a step, and returns its channel's next turn, unless the channel has ended.
+fn Bench.end_step(edit self, row: TraceRow) -> Turn? {
+  @record(row)
   if row.outcome is :cut_off | :stopped { return none }
   @step_after(row.place.channel, row.place.number)
 }
@@ -132,11 +135,37 @@ fn Bench.begin_pulse(
   Turn { place, due: @now + length, stage: :pulsing(take reservation, row) }
 }
 
-fn Bench.end_pulse(edit self, take reservation: Reservation, begun: TraceRow) -> TraceRow {
-  end_mv = @rack.potential_mv(reservation.channel, @now)
-  @rack.switch_off(reservation.channel, @now)
-  @ledger.release(take reservation)
+// Returns the pulse's whole row.
+fn Bench.switch_off(edit self, channel: Channel, begun: TraceRow) -> TraceRow {
+  end_mv = @rack.potential_mv(channel, @now)
+  @rack.switch_off(channel, @now)
   TraceRow { ..begun, reading: Reading { ..begun.reading, end: @now, end_mv } }
+}
+
+// Returns the step that's joined to this one, if there is one and this one ran to its end.
+fn Bench.joined_to(self, row: TraceRow) -> Place? {
+  step = try @programs[row.place.channel].get(row.place.number)
+  if row.outcome is not :ran or not step.is_joined() { return none }
+  Place { ..row.place, number: row.place.number + 1, requested: step.current }
+}
+
+// A joined step asks within this same turn, so that no other channel can come between.
+fn Bench.end_pulse(edit self, take spent: Reservation, begun: TraceRow) -> Turn? {
+  row = @switch_off(spent.channel, begun)
+  next = @joined_to(row) else {
+    @ledger.release(take spent)
+    return @end_step(row)
+  }
+
+  @record(row) catch e {
+    @ledger.release(take spent)
+    fail e
+  }
+
+  match @ledger.try_exchange(take spent, next.channel, next.requested) {
+    some(reservation) => @begin_pulse(take reservation, next, 0s)
+    none => @ask(next)
+  }
 }
 
 fn Bench.withdraw(edit self, take ticket: Ticket) {
@@ -215,7 +244,7 @@ fn Bench.take_turn(edit self, take turn: Turn) -> Turn? {
 
   Turn { place, stage, .. } = take turn
   match take stage {
-    :pulsing(reservation, begun) => @end_step(@end_pulse(take reservation, begun))
+    :pulsing(reservation, begun) => @end_pulse(take reservation, begun)
     :waiting(ticket, since) => @end_wait(take ticket, place, @now - since)
     :asking => @ask(place)
   }
@@ -224,7 +253,11 @@ fn Bench.take_turn(edit self, take turn: Turn) -> Turn? {
 fn Bench.stop(edit self, take turn: Turn) {
   Turn { place, stage, .. } = take turn
   row = match take stage {
-    :pulsing(reservation, begun) => @end_pulse(take reservation, begun)
+    :pulsing(reservation, begun) => {
+      whole = @switch_off(reservation.channel, begun)
+      @ledger.release(take reservation)
+      whole
+    }
     :waiting(ticket, since) => {
       @withdraw(take ticket)
       @row_now(place, :stopped, @now - since)

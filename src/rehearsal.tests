@@ -1,5 +1,6 @@
 import io
 import ./forecast
+import ./program { Mark }
 
 const stop = tasks.Notify.new()
 
@@ -39,6 +40,9 @@ with Recorder = Notebook {}
 fn steps(pairs: [(Int, Int)]) -> List<Step> {
   pairs.map(((current, duration_ms)) => Step { current, duration_ms })
 }
+
+// Every step has the mark, which means nothing on the first.
+fn joined(program: [Step]) -> List<Step> { program.map(step => Step { ..step, joined: :yes }) }
 
 fn trace_of(channel: Channel) -> List<Text> {
   Recorder.rows.filter(row => row.place.channel == channel).map(row => {
@@ -95,6 +99,52 @@ test "a pulse that can't begin is given its current, and frees it at that instan
   expect rehearsed.summaries[1] == Summary { ending: :cut_off }
 }
 
+test "a joined step that doesn't fit waits behind the others, who get the current that it can't use" {
+  programs = [joined(steps([(300, 10), (-900, 10)])), steps([(500, 30)]), steps([(400, 5)])]
+  _ = run(programs + [steps([(600, 5)])], 1000, Settings { patience: 1s })
+  expect trace_of(0) == ["ran 300 0s-10ms", "ran -900 35ms-45ms"]
+  expect whole_log()[2..] == [
+    "10ms 0 waiting 900",
+    "10ms 2 granted 900",
+    "30ms 3 granted 600",
+    "35ms 0 granted 900",
+  ]
+}
+
+test "a joined step that never fits is skipped, and the one after it asks as usual" {
+  programs = [joined(steps([(600, 10), (1001, 10), (600, 10)])), steps([(700, 30)])]
+  _ = run(programs, 1000, Settings { patience: 20ms })
+  expect trace_of(0) == ["ran 600 0s-10ms", "skipped 0 30ms-30ms", "ran 600 40ms-50ms"]
+}
+
+test "a joined step asks before a higher channel's pulse ends at the same instant" {
+  programs = [joined(steps([(300, 10), (900, 10)])), steps([(500, 10)])]
+  _ = run(programs, 1000, Settings { patience: 0s })
+  expect whole_log() == ["10ms 0 waiting 500", "10ms 0 granted 900"]
+  expect forecast.make(programs, 1000, Settings { patience: 0s }).no_waits_from == 1400
+}
+
+test "a step that's joined to a rest comes before a lower channel that asks at the same instant" {
+  pairs = [(0, 10), (600, 5)]
+  _ = run([steps(pairs), joined(steps(pairs))], 1000, Settings { patience: 1s })
+  expect whole_log() == ["10ms 0 waiting 600", "15ms 0 granted 600"]
+}
+
+test "a joined step that would begin past the cutoff frees its current at that instant" {
+  programs = [joined(steps([(500, 10), (900, 10), (1, 1)])), steps([(600, 1)])]
+  _ = run(programs, 1000, Settings { patience: 1s, cutoff: 10 })
+  expect trace_of(0) == ["ran 500 0s-10ms", "cut_off 0 10ms-10ms"]
+  expect whole_log()[1..] == ["10ms 0 cut_off 600", "10ms 1 granted 600"]
+}
+
+test "after a failed write, the joined step takes no current from the line" {
+  Recorder.failing_write = 2
+  programs = [joined(steps([(900, 10), (600, 10)])), steps([(700, 5)]), steps([(400, 5)])]
+  rehearsed = run(programs, 1000, Settings { patience: 1s })
+  expect rehearsed.summaries[0].ending is :write_failed(_) and trace_of(0).is_empty()
+  expect whole_log()[2..] == ["10ms 1 granted 700", "15ms 2 granted 400"]
+}
+
 test "the clock runs out only if something has to happen at 2^60 µs or later" {
   longest_ms = (1 << 60) / 1000
   (pairs, patience, ran_out) = each(
@@ -113,9 +163,13 @@ test "a wait that's granted may have any patience" {
   expect rehearsed.summaries == List.filled(2, Summary { ran: 2 })
 }
 
-// Every channel waits, and there are grants and cutoffs.
+// Every channel waits, and there are grants and cutoffs. The second steps are tried joined and not.
 fn crowded() -> Programs {
-  List.filled_by(8, channel => steps([(100 * (channel + 1), 20), (-100 * (8 - channel), 10)]))
+  are_joined = each(false, true)
+  List.filled_by(8, channel => {
+    pair = steps([(100 * (channel + 1), 20), (-100 * (8 - channel), 10)])
+    if are_joined { joined(pair) } else { pair }
+  })
 }
 
 test "a failed write ends only its channel, which gives back all of its current" {
@@ -140,7 +194,8 @@ test "a failed write ends only its channel, which gives back all of its current"
 test "a stop at any point is recorded by each channel that hasn't ended" {
   writes = each(0..24)
   Recorder.stopping_write = writes
-  rehearsed = tasks.cancel_on_wake(stop, () => run(crowded(), 1000, Settings { patience: 25ms }))
+  programs = crowded()
+  rehearsed = tasks.cancel_on_wake(stop, () => run(programs, 1000, Settings { patience: 25ms }))
 
   expect not rehearsed.ran_out_of_clock
   expect rehearsed.summaries.any(summary => summary.ending is :stopped)
@@ -159,7 +214,7 @@ test "a stop at any point is recorded by each channel that hasn't ended" {
   }
 }
 
-// The ticket's rules, followed word for word, with no Ledger, Rack or agenda. Times are in µs.
+// The tickets' rules, followed word for word, with no Ledger, Rack or agenda. Times are in µs.
 type PlainState = asking | waiting | pulsing | ended
 
 type PlainChannel {
@@ -260,6 +315,20 @@ fn plain_run(programs: Programs, limit: Int, settings: Settings) -> PlainRun {
         if length > 0 { current } else { 0 },
       )
 
+      // A joined step begins before the waiting requests are served, if the supply allows it.
+      var must_wait = false
+      if is_whole and programs[at].get(step)?.joined == :yes {
+        plain.channels[at].asked_at = now
+        if plain.total() + plain.channels[at].current().abs() <= limit {
+          plain.channels[at].begin(now, settings.cutoff)
+        } else {
+          must_wait = true
+          line.push(at)
+          plain.channels[at].state = :waiting
+          plain.channels[at].due = now + settings.patience.micros()
+        }
+      }
+
       var granted = List<Int>()
       for other in line {
         if plain.total() + plain.channels[other].current().abs() <= limit {
@@ -270,6 +339,7 @@ fn plain_run(programs: Programs, limit: Int, settings: Settings) -> PlainRun {
 
       line.retain(other => not granted.has(other))
       if not is_whole { plain.note(now, at, step, "cut_off") }
+      if must_wait { plain.note(now, at, step + 1, "waiting") }
       for other in granted {
         plain.note(now, other, plain.channels[other].done + 1, "granted")
       }
@@ -299,13 +369,15 @@ fn plain_run(programs: Programs, limit: Int, settings: Settings) -> PlainRun {
 // cutoffs stop some pulses partway, and keep others from beginning.
 type Hundreds = Int where -11 <= it <= 11
 type Ticks = Int where 1 <= it <= 4
-type Plan = List<(Hundreds, Ticks)> where it.size <= 5
+type Plan = List<(Hundreds, Ticks, Mark?)> where it.size <= 5
 type PatienceTicks = Int where 0 <= it <= 8
 type LowCutoff = Int where 1 <= it <= 50
 data Experiment { plans: [Plan; 8], patience: PatienceTicks, cutoff: LowCutoff? }
 
 fn Experiment.programs(self) -> Programs {
-  @plans.map(plan => steps(plan.map(((hundreds, ticks)) => (hundreds * 100, ticks * 10))))
+  @plans.map(plan => plan.map(((hundreds, ticks, mark)) => {
+    Step { current: hundreds * 100, duration_ms: ticks * 10, joined: mark }
+  }))
 }
 
 fn Experiment.settings(self) -> Settings {
@@ -389,6 +461,29 @@ test "by the traces alone, no supply or cell is overdriven, and nobody waits for
     for time in Recorder.rows.map(other => other.reading.end) + [asked_at] {
       if asked_at <= time < reading.start {
         expect drawn_at(time) + row.place.requested.abs() > 1000
+      }
+    }
+  }
+}
+
+test "by the traces alone, no pulse is parted from a joined step that's no larger" (
+  experiment: Experiment,
+) {
+  programs = experiment.programs()
+  _ = run(programs, 1000, experiment.settings())
+
+  for channel, program in programs {
+    rows = Recorder.rows.filter(row => row.place.channel == channel)
+    for index, row in rows {
+      next = program.get(index + 1) else continue
+      if row.outcome is :ran
+          and next.joined == :yes
+          and next.current.abs() <= row.reading.drawn.abs() {
+        expect rows[index + 1].outcome is :ran | :cut_off
+        expect rows[index + 1].reading.start == row.reading.end
+        expect not Recorder.events.any(event => {
+          event.place == rows[index + 1].place and event.kind is :waiting
+        })
       }
     }
   }

@@ -2,7 +2,7 @@
 import tasks
 import ./cells { Cells, Millivolts }
 import ./program { Step }
-import ./pulse { Reading }
+import ./pulse { Reading, Spent }
 import ./records { Event, EventKind, Outcome, Place, Recorder, TraceRow }
 import ./supply { Channel, Reservation, Supply, Ticket }
 
@@ -65,11 +65,26 @@ fn wait_in_line(take ticket: Ticket, place: Place, patience: Duration) -> (Reser
   (reservation, waited)
 }
 
-fn get_headroom(place: Place, patience: Duration) -> (Reservation?, Duration) {
+fn release(take kept: Spent?) {
+  if take kept is some(spent) { spent.release() }
+}
+
+// Other channels run only while this one waits, and nothing waits from a pulse's end to the
+// exchange. A joined step that's refused there goes on to ask like any other.
+fn get_headroom(place: Place, patience: Duration, take kept: Spent?) -> (Reservation?, Duration) {
   // This lets the other channels run, and a stop arrive, during a long series of skips with no
   // patience.
-  _ = tasks.may_wait()
-  if is_stopping() { return (none, 0s) }
+  if kept is none { _ = tasks.may_wait() }
+  if is_stopping() {
+    release(take kept)
+    return (none, 0s)
+  }
+
+  if take kept is some(spent) {
+    if take spent.try_exchange(place.channel, place.requested) is some(reservation) {
+      return (take reservation, 0s)
+    }
+  }
 
   match ask(place) {
     :granted(reservation) => (reservation, 0s)
@@ -77,12 +92,14 @@ fn get_headroom(place: Place, patience: Duration) -> (Reservation?, Duration) {
   }
 }
 
-// Runs as much of the pulse as keeps the cell within the cutoff, which may be none of it.
+// Runs as much of the pulse as keeps the cell within the cutoff, which may be none of it. A pulse
+// that runs to its end keeps its current if the next step is joined.
 fn deliver(
   take reservation: Reservation,
   duration: Duration,
   cutoff: Millivolts?,
-) -> (Outcome, Reading) {
+  is_next_joined: Bool,
+) -> (Outcome, Reading, Spent?) {
   var safe_time = duration
   if cutoff is some(mv) and Cells.time_to_cutoff(reservation, mv, Clock.monotonic()) is some(time) {
     safe_time = min(time, duration)
@@ -91,15 +108,24 @@ fn deliver(
   if safe_time == 0s {
     channel = reservation.channel
     Supply.release(take reservation)
-    return (:cut_off, pulse.read_at_rest(channel))
+    return (:cut_off, pulse.read_at_rest(channel), none)
   }
 
-  spent = pulse.spend(take reservation, safe_time)
-  if spent.was_interrupted { return (:stopped, spent.reading) }
+  (done, spent) = pulse.spend(take reservation, safe_time)
 
   // A pulse can end late, and so pass a cutoff that it would have stayed within.
-  is_within_cutoff = if cutoff is some(mv) { spent.reading.end_mv.abs() <= F64(mv) } else { true }
-  (if safe_time == duration and is_within_cutoff { :ran } else { :cut_off }, spent.reading)
+  is_within_cutoff = if cutoff is some(mv) { done.reading.end_mv.abs() <= F64(mv) } else { true }
+  outcome: Outcome = if done.was_interrupted {
+    :stopped
+  } else if safe_time == duration and is_within_cutoff {
+    :ran
+  } else {
+    :cut_off
+  }
+
+  if outcome is :ran and is_next_joined { return (outcome, done.reading, take spent) }
+  spent.release()
+  (outcome, done.reading, none)
 }
 
 // A pulse takes its channel from its reservation, so this relies on the supply's answers.
@@ -111,7 +137,14 @@ spec fn was_logged(kind: EventKind, waited: Duration) -> Bool {
   any Recorder.log(event) returned _ { event.kind == kind and event.waited == waited }
 }
 
-fn run_step(place: Place, duration: Duration, settings: Settings) -> Outcome {
+// `kept` comes with any current that was kept for this step, and leaves with any for the next.
+fn run_step(
+  place: Place,
+  duration: Duration,
+  settings: Settings,
+  is_next_joined: Bool,
+  edit kept: Spent?,
+) -> Outcome {
   proved require duration > 0s
 
   // A step asks for its own current, on its own channel, whether or not it has to wait.
@@ -194,14 +227,17 @@ fn run_step(place: Place, duration: Duration, settings: Settings) -> Outcome {
 
   claim if succeeds { Recorder.log never failed and Recorder.trace never failed }
 
-  (headroom, waited) = get_headroom(place, settings.patience)
-  (outcome, reading) = match take headroom {
-    some(reservation) => deliver(take reservation, duration, settings.cutoff)
+  (headroom, waited) = get_headroom(place, settings.patience, kept.take())
+  (outcome, reading, keeping) = match take headroom {
+    some(reservation) => deliver(take reservation, duration, settings.cutoff, is_next_joined)
     none => (
       if is_stopping() { Outcome.stopped } else { Outcome.skipped },
       pulse.read_at_rest(place.channel),
+      none,
     )
   }
+
+  none = replace(edit kept, take keeping) else panic("this step has taken what was kept for it")
 
   match outcome {
     :ran => {}
@@ -218,7 +254,7 @@ fn run_step(place: Place, duration: Duration, settings: Settings) -> Outcome {
 pub fn run(channel: Channel, steps: [Step], settings: Settings) -> Summary {
   // The steps are taken in order, as the program gives them, and a channel that finishes has taken
   // them all.
-  claim before run_step(place, duration, used) {
+  claim before run_step(place, duration, used, _, _) {
     done = run_step.calls.size
     done < steps.size
       and place == Place { channel, number: done + 1, requested: steps[done].current }
@@ -229,7 +265,7 @@ pub fn run(channel: Channel, steps: [Step], settings: Settings) -> Summary {
   claim if result.ending is :finished { run_step.calls.size == steps.size }
 
   // No step follows a cutoff, a stop or a failed write, and the summary says which it was.
-  claim before run_step(_, _, _) {
+  claim before run_step(_, _, _, _, _) {
     not (run_step returned :cut_off or run_step returned :stopped or run_step failed _)
   }
 
@@ -239,21 +275,26 @@ pub fn run(channel: Channel, steps: [Step], settings: Settings) -> Summary {
   claim result.ran == run_step.calls.count(call => call.result is some(:ran))
   claim result.skipped == run_step.calls.count(call => call.result is some(:skipped))
 
-  var summary = Summary {}
+  var summary = Summary {}, kept: Spent? = none
   for index, step in steps {
     place = Place { channel, number: index + 1, requested: step.current }
-    outcome = run_step(place, step.duration(), settings) catch e {
-      return Summary { ..summary, ending: :write_failed("{e}") }
+    is_next_joined = steps.get(index + 1) is some(next) and next.is_joined()
+    outcome = run_step(place, step.duration(), settings, is_next_joined, edit kept) catch e {
+      summary.ending = :write_failed("{e}")
+      break
     }
 
     match outcome {
       :ran => summary.ran += 1
       :skipped => summary.skipped += 1
-      :cut_off => return Summary { ..summary, ending: :cut_off }
-      :stopped => return Summary { ..summary, ending: :stopped }
+      :cut_off => summary.ending = :cut_off
+      :stopped => summary.ending = :stopped
     }
+
+    if outcome is :cut_off | :stopped { break }
   }
 
+  release(take kept)  // A failed write can leave current that was kept for the next step.
   summary
 }
 

@@ -3,6 +3,7 @@ import cores
 import io
 import sim
 import ./cells { Cells, Rack }
+import ./program { Mark }
 import ./supply { Current, Ledger, Microamps }
 
 shared type FakeRecorder {
@@ -10,10 +11,11 @@ shared type FakeRecorder {
   rows: List<TraceRow> = [],
   events: List<Event> = [],
   failures: Int = 0,
+  is_full: Bool = false,
 }
 
 fn FakeRecorder.maybe_fail(edit self, file: Str) fails io.Error {
-  if sim.should_fail(file) {
+  if @is_full or sim.should_fail(file) {
     @failures += 1
     fail io.Error { path: file, reason: :full }
   }
@@ -40,6 +42,9 @@ with Supply = Ledger.new(limit),
 fn steps(pairs: [(Int, Int)]) -> List<Step> {
   pairs.map(((current, duration_ms)) => Step { current, duration_ms })
 }
+
+// Every step has the mark, which means nothing on the first.
+fn joined(program: [Step]) -> List<Step> { program.map(step => Step { ..step, joined: :yes }) }
 
 // Runs with no scheduling delays, so that the times are exact.
 fn run_exactly(programs: Programs, patience: Duration) -> List<Summary> {
@@ -99,6 +104,58 @@ test "back-to-back pulses don't keep a waiting channel out" {
   expect trace_of(1) == ["ran 0-10", "ran 20-25"]
 }
 
+test "joined steps keep their current, and give up at once what they don't need" {
+  program = joined(steps([(800, 20), (-800, 20), (200, 20), (0, 20)]))
+  _ = run_exactly([program, steps([(0, 5), (900, 5)]), steps([(0, 10), (700, 5)])], 1s)
+  expect trace_of(0) == ["ran 0-20", "ran 20-40", "ran 40-60", "ran 60-80"]
+  expect log_of(0).is_empty()
+  expect log_of(1) == ["waiting 5", "granted 60"] and log_of(2) == ["waiting 10", "granted 40"]
+}
+
+test "a joined step that doesn't fit waits behind the others, who get the current that it can't use" {
+  program = joined(steps([(300, 10), (-900, 10)]))
+  others = [steps([(500, 30)]), steps([(0, 1), (400, 5)]), steps([(0, 2), (600, 5)])]
+  _ = run_exactly([program] + others, 1s)
+  expect log_of(0) == ["waiting 10", "granted 35"]
+  expect log_of(2) == ["waiting 1", "granted 10"] and log_of(3) == ["waiting 2", "granted 30"]
+}
+
+test "a joined step that never fits is skipped, and the one after it asks as usual" {
+  program = joined(steps([(600, 10), (limit + 1, 10), (600, 10)]))
+  _ = run_exactly([program, steps([(0, 5), (700, 30)])], 20ms)
+  expect trace_of(0) == ["ran 0-10", "skipped 30-30", "ran 40-50"]
+}
+
+test "a joined step can be cut off, and then the next doesn't ask" {
+  sim.set_max_delay(0ms)
+  program = joined(steps([(1000, 10), (1000, 500), (-1000, 10)]))
+  expect run(0, program, Settings { patience: 1s, cutoff: 60 })
+    == Summary { ran: 1, ending: :cut_off }
+  expect trace_of(0) == ["ran 0-10", "cut_off 10-70"]
+  expect Supply.try_exchange.calls.size == 1
+  expect_nothing_left()
+}
+
+test "after a failed write, the joined step doesn't ask, and the current is freed" {
+  Recorder.is_full = true
+  summary = run(0, joined(steps([(600, 10), (-600, 10)])), Settings { patience: 1s })
+  expect summary.ending is :write_failed(_)
+  expect Supply.try_exchange never called and Cells.switch_on.calls.size == 1
+  expect_nothing_left()
+}
+
+test "a stop between a pulse and its joined step frees the current, and the step doesn't run" {
+  place = Place { channel: 0, number: 2, requested: -600 }
+  tasks.limit_waits(1s, () => {
+    (_, spent) = pulse.spend(Supply.try_reserve(0, 600) else panic("the supply is idle"), 10ms)
+    _ = Timer.sleep(1h)  // The stop comes here.
+    (none, _) = get_headroom(place, 1s, take spent) else panic("the step shouldn't get current")
+  })
+
+  expect Supply.try_exchange never called
+  expect_nothing_left()
+}
+
 // Hides a grant until the channel leaves the line, as if it had come at the last moment.
 type LastMomentSupply {}
 
@@ -152,17 +209,24 @@ test "a pulse that's stopped on its way to the cutoff isn't recorded as cut off"
 // These sizes make pulses compete, fill the supply exactly, exceed it and end at the same time.
 type Hundreds = Int where -11 <= it <= 11
 type Ticks = Int where 1 <= it <= 4
-type Plan = List<(Hundreds, Ticks)> where it.size <= 3
+type Plan = List<(Hundreds, Ticks, Mark?)> where it.size <= 3
 type PatienceTicks = Int where 0 <= it <= 8
 const tick_ms = 10
 
 fn programs_from(plans: [Plan; 8]) -> Programs {
-  plans.map(plan => steps(plan.map(((hundreds, ticks)) => (hundreds * 100, ticks * tick_ms))))
+  plans.map(plan => plan.map(((hundreds, ticks, mark)) => {
+    Step { current: hundreds * 100, duration_ms: ticks * tick_ms, joined: mark }
+  }))
 }
 
-// Every channel has work, and together they want more than three times the supply.
+// Every channel has work, and together they want more than three times the supply. The second steps
+// are tried joined and not.
 fn crowded() -> Programs {
-  List.filled_by(8, channel => steps([(100 * (channel + 1), 20), (-100 * (8 - channel), 10)]))
+  are_joined = each(false, true)
+  List.filled_by(8, channel => {
+    pair = steps([(100 * (channel + 1), 20), (-100 * (8 - channel), 10)])
+    if are_joined { joined(pair) } else { pair }
+  })
 }
 
 fn is_within_budget() -> Bool {
@@ -337,6 +401,39 @@ test "in any order of tasks, the budget holds and every step is recorded" (
   }
 }
 
+test "in any order of tasks, a joined step that's no larger than its pulse never waits" (
+  plans: [Plan; 8],
+  patience_ticks: PatienceTicks,
+) {
+  programs = programs_from(plans)
+  patience = 1ms * patience_ticks * tick_ms
+  _ = always(is_within_budget, () => {
+    simulate(only: [], () => run_all(programs, Settings { patience }))
+  })
+
+  expect_nothing_left()
+  for row in Recorder.rows {
+    next = programs[row.place.channel].get(row.place.number) else continue
+    if row.outcome is :ran
+        and next.joined == :yes
+        and next.current.abs() <= row.reading.drawn.abs() {
+      place = Place { ..row.place, number: row.place.number + 1, requested: next.current }
+      expect Recorder.rows.any(later => later.place == place and later.outcome is :ran)
+      expect not Recorder.events.any(event => event.place == place)
+    }
+  }
+}
+
+test "in any order of tasks, no other channel takes spare current just before a joined step" {
+  // The others ask as the first pulse ends, for current that's spare until the joined step begins.
+  program = joined(steps([(100, 10), (limit, 100)]))
+  programs = [program] + List.filled(7, steps([(0, 10), (100, 100)]))
+  _ = simulate(only: [], () => run_all(programs, Settings { patience: 1h }))
+
+  // Rows are kept in the order of their pulses' ends, and a rest that ends earlier may ask earlier.
+  if Recorder.rows[0].place.channel == 0 { expect log_of(0).is_empty() }
+}
+
 test "a channel that fails at any write leaves nothing reserved, and the others finish" {
   programs = crowded()
   summaries = always(is_within_budget, () => {
@@ -371,10 +468,11 @@ test "channels that are cut off leave nothing reserved, and the others finish" {
 }
 
 test "a run that's stopped at any time leaves nothing reserved, and skips nothing early" {
+  programs = crowded()
   stop_after = 5ms * each(0..20)
   summaries = always(is_within_budget, () => simulate(only: [], () => {
     tasks.cancel_when(
-      () => run_all(crowded(), Settings { patience: 50ms }),
+      () => run_all(programs, Settings { patience: 50ms }),
       () => sim.sleep(stop_after),
     )
   }))
@@ -386,7 +484,7 @@ test "a run that's stopped at any time leaves nothing reserved, and skips nothin
       expect trace_of(channel).last() is some(last) and last.starts_with("stopped")
       expect log_of(channel).last() is some(last) and last.starts_with("stopped")
     } else {
-      expect_full_record(channel, crowded()[channel], 50ms, summary)
+      expect_full_record(channel, programs[channel], 50ms, summary)
     }
   }
 }

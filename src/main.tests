@@ -577,3 +577,31 @@ test "a mark that isn't yes or no is reported with its file and line" with scena
       == refused("a.csv: joined: must be one of the allowed values (yes, no), on line 3")
   })
 }
+
+test "a real run joins steps too" with scenarios {
+  with_tool(() => {
+    write_marked_program("a.csv", "600,400, -600,400,yes")
+    write_program("b.csv", "0,200 700,1800")
+    expect run_command("--limit 1000 --patience 1200ms --out out a.csv b.csv") == CommandResult {
+      stdout: "channel 1: 2 ran, 0 skipped, finished\nchannel 2: 2 ran, 0 skipped, finished\n",
+    }
+
+    expect log_events() == ["2 2 waiting 700 600", "2 2 granted 700 700"]
+    expect columns("out/channel-1.csv", [0, 1, 3, 4]) == ["1 ran 600 0.000", "2 ran -600 0.000"]
+  })
+}
+
+test "a pulse that passes the cutoff by running late isn't followed by its joined step"
+    with scenarios {
+  with_tool(() => {
+    sim.set_max_delay(0ms)
+    write_marked_program("near.csv", "1000,60, -1000,60,yes")
+    process = start_command("--limit 1000 --cutoff 60 --out out near.csv")
+    wait(50ms)
+    main_host().pause(50ms)
+
+    expect process.wait_for_exit(1m) == 1
+    expect columns("out/channel-1.csv", [1]) == ["cut_off"]
+    expect log_events() == ["1 1 cut_off 1000 0"]
+  })
+}

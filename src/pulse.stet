@@ -13,9 +13,24 @@ pub data Reading {
 
 pub data Pulse { reading: Reading, was_interrupted: Bool }
 
-pub fn spend(take reservation: Reservation, duration: Duration) -> Pulse {
+// A reservation whose pulse is over. It's still on the books, but can't pay for another pulse.
+pub unique type Spent { reservation: Reservation } must finish
+
+pub fn Spent.release(take self) {
+  Spent { reservation } = take self
+  Supply.release(take reservation)
+}
+
+pub fn Spent.try_exchange(take self, channel: Channel, current: Current) -> Reservation? {
+  Spent { reservation } = take self
+  Supply.try_exchange(take reservation, channel, current)
+}
+
+pub fn spend(take reservation: Reservation, duration: Duration) -> (Pulse, Spent) {
   // The reservation pays for exactly one pulse.
-  claim Cells.switch_on.calls.size == 1 and Supply.release.calls.size == 1
+  claim Cells.switch_on.calls.size == 1
+  claim result.1.reservation.channel == old reservation.channel
+    and result.1.reservation.current == old reservation.current
   claim before Cells.switch_on(paid, _) {
     paid.channel == reservation.channel and paid.current == reservation.current
   }
@@ -23,13 +38,11 @@ pub fn spend(take reservation: Reservation, duration: Duration) -> Pulse {
   // The cell stays on for the whole duration, unless the pulse is reported as interrupted.
   claim before Timer.sleep(time) { time == duration and Cells.switch_on called }
   claim before Cells.switch_off(_, _) { Timer.sleep called }
-  claim result.was_interrupted == (not Timer.sleep returned :woke)
+  claim result.0.was_interrupted == (not Timer.sleep returned :woke)
 
   // No other channel gets this current until the cell has stopped drawing it.
-  claim before Supply.release(_) {
-    Cells.switch_on called
-      and after Cells.switch_on(paid, _) returned _ { Cells.switch_off(paid.channel) called }
-  }
+  claim never uses Supply
+  claim after Cells.switch_on(paid, _) returned _ { Cells.switch_off(paid.channel) called }
 
   channel = reservation.channel
   start = Clock.monotonic()
@@ -48,8 +61,7 @@ pub fn spend(take reservation: Reservation, duration: Duration) -> Pulse {
   }
 
   Cells.switch_off(channel, end)
-  Supply.release(take reservation)
-  Pulse { reading, was_interrupted }
+  (Pulse { reading, was_interrupted }, Spent { reservation: take reservation })
 }
 
 // The reading for a step whose pulse never began.

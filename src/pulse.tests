@@ -9,10 +9,17 @@ fn reserve(current: Current) -> Reservation {
   Supply.try_reserve(2, current) else panic("the test expected this to fit")
 }
 
+fn spend_and_release(current: Current, duration: Duration) -> Pulse {
+  (pulse, spent) = spend(reserve(current), duration)
+  expect Cells.current(2) == 0 and Supply.reserved_by(2) == current.abs()
+  spent.release()
+  pulse
+}
+
 test "a pulse holds its reservation for as long as it draws current" {
   sim.set_max_delay(0ms)
   (pulse, _) = tasks.all(
-    () => spend(reserve(-1000), 100ms),
+    () => spend_and_release(-1000, 100ms),
     () => {
       sim.sleep(99ms)
       expect Cells.current(2) == -1000 and Supply.reserved_by(2) == 1000
@@ -29,7 +36,7 @@ test "a pulse holds its reservation for as long as it draws current" {
 
 test "an interrupted pulse switches off and frees its current" {
   sim.set_max_delay(0ms)
-  pulse = tasks.limit_waits(30ms, () => spend(reserve(1000), 1h))
+  pulse = tasks.limit_waits(30ms, () => spend_and_release(1000, 1h))
 
   expect Cells.current(2) == 0 and Supply.reserved() == 0
   expect pulse.was_interrupted

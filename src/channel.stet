@@ -65,6 +65,9 @@ fn wait_in_line(take ticket: Ticket, place: Place, patience: Duration) -> (Reser
   (reservation, waited)
 }
 
+// This lets a stop arrive too, during a long series of skips with no patience.
+fn let_others_run() { _ = tasks.may_wait() }
+
 fn release(take kept: Spent?) {
   if take kept is some(spent) { spent.release() }
 }
@@ -72,9 +75,7 @@ fn release(take kept: Spent?) {
 // Other channels run only while this one waits, and nothing waits from a pulse's end to the
 // exchange. A joined step that's refused there goes on to ask like any other.
 fn get_headroom(place: Place, patience: Duration, take kept: Spent?) -> (Reservation?, Duration) {
-  // This lets the other channels run, and a stop arrive, during a long series of skips with no
-  // patience.
-  if kept is none { _ = tasks.may_wait() }
+  if kept is none { let_others_run() }
   if is_stopping() {
     release(take kept)
     return (none, 0s)
@@ -156,6 +157,24 @@ fn run_step(
     channel == place.channel and current == place.requested
   }
 
+  claim before Supply.try_exchange(_, channel, current) {
+    channel == place.channel and current == place.requested
+  }
+
+  // A step that had current kept for it asks in exchange, before it waits or frees any current.
+  claim before Supply.try_exchange(_, _, _) {
+    old kept is not none
+      and not (let_others_run called or Timer.sleep called or Supply.release called)
+      and not (Supply.try_reserve called or Supply.try_exchange called)
+  }
+
+  claim if old kept is not none { Supply.try_exchange called or is_stopping returned true }
+  claim before Supply.try_reserve(_, _) { not Supply.try_exchange returned some(_) }
+
+  // Current is kept just when the pulse ran and the next step is joined, and none of it is freed.
+  claim if succeeds { (kept is not none) == (result is :ran and is_next_joined) }
+  claim if kept is not none { Supply.release never called }
+
   // It joins the line at most once, and only after a refusal, as holders.stet assumes.
   claim before Supply.join_line(_, _) {
     Supply.try_reserve returned none and not Supply.join_line called
@@ -192,7 +211,9 @@ fn run_step(
   // grant comes.
   claim if succeeds and result is :skipped {
     is_stopping returned true
-      or not (Supply.try_reserve returned some(_) or Supply.leave_line returned some(_))
+      or not (Supply.try_reserve returned some(_)
+        or Supply.leave_line returned some(_)
+        or Supply.try_exchange returned some(_))
   }
 
   // A step ends its channel early only for a cutoff that the user set, or for a stop.
@@ -263,6 +284,13 @@ pub fn run(channel: Channel, steps: [Step], settings: Settings) -> Summary {
   }
 
   claim if result.ending is :finished { run_step.calls.size == steps.size }
+
+  // A step has current kept for it exactly when it's joined and the step before it ran.
+  claim before run_step(_, _, _, _, kept) {
+    done = run_step.calls.size
+    done < steps.size
+      and (kept is not none) == (steps[done].joined == :yes and last run_step returned :ran)
+  }
 
   // No step follows a cutoff, a stop or a failed write, and the summary says which it was.
   claim before run_step(_, _, _, _, _) {

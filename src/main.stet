@@ -18,6 +18,7 @@ claim never uses Cells.switch_on except [pulse.spend, rehearsal.Bench.begin_puls
 
 // Current is asked for only by a step, so `run_step`'s claims cover every request of a real run.
 claim never uses Supply.try_reserve except [channel.run_step, rehearsal.Bench.ask]
+claim never uses Supply.try_exchange except [channel.run_step, rehearsal.Bench.end_pulse]
 claim never uses Supply.join_line except [channel.run_step, rehearsal.Bench.ask]
 
 // A real run has one supply, and its limit is the one that the user gave.
@@ -120,6 +121,7 @@ fn report_channels(summaries: [Summary], figures: Str = "") -> u8 {
 fn run(options: Options) -> u8 {
   // What the claims at the top allow a rehearsal, they don't allow a real run.
   claim rehearsal.Bench.begin_pulse never called and rehearsal.Bench.ask never called
+  claim rehearsal.Bench.end_pulse never called
 
   // The channels' exit code is passed on, and only once the files are safely on the disk.
   claim if succeeds {

@@ -151,6 +151,19 @@ fn Bench.joined_to(self, row: TraceRow) -> Place? {
 
 // A joined step asks within this same turn, so that no other channel can come between.
 fn Bench.end_pulse(edit self, take spent: Reservation, begun: TraceRow) -> Turn? {
+  // The request is made exactly when the pulse ran and the next step is joined, unless the pulse's
+  // row can't be written. It's that step's own, and no current is freed or given before it.
+  spec next_step = (old @programs).get(begun.place.channel)?.get(begun.place.number)
+  spec is_joined = begun.outcome is :ran and next_step?.joined == :yes
+  claim if succeeds { (Ledger.try_exchange called) == is_joined }
+  claim before Ledger.try_exchange(_, _, channel, current) {
+    is_joined
+      and channel == begun.place.channel
+      and next_step?.current == current
+      and Recorder.trace returned _
+      and not (Ledger.release called or Ledger.try_reserve called)
+  }
+
   row = @switch_off(spent.channel, begun)
   next = @joined_to(row) else {
     @ledger.release(take spent)

@@ -44,6 +44,9 @@ pub spec fn answered_as_asked() -> Bool {
   (every Supply.try_reserve(channel, current) returned answer {
     if answer is some(given) { given.channel == channel and given.current == current }
   })
+    and (every Supply.try_exchange(_, channel, current) returned answer {
+      if answer is some(given) { given.channel == channel and given.current == current }
+    })
     and (every Supply.join_line(channel, current) returned ticket {
       ticket.channel == channel and ticket.current == current
     })
@@ -83,6 +86,13 @@ spec fn left_waiting(line: [Request], spare: Int) -> [Request] {
 }
 
 spec fn asked(line: [Request]) -> Int { line.sum(request => request.amount) }
+
+proof fn all_wait_if_none_fits(line: [Request], spare: Int) {
+  require every request in line { request.amount > spare }
+  claim left_waiting(line, spare) == line
+
+  if line.size > 0 { all_wait_if_none_fits(line[..line.size - 1], spare) }
+}
 
 fn fits(amount: Microamps, total: Microamps, limit: Microamps) -> Bool { amount <= limit - total }
 
@@ -132,8 +142,21 @@ pub fn Ledger.release(edit self, take reservation: Reservation) {
   claim @line == left_waiting(old @line, @limit - old @total + (old reservation.current).abs())
 
   Reservation { channel, current } = take reservation
-  @held[channel] -= current.abs()
-  @total -= current.abs()
+  @free(channel, current.abs())
+}
+
+fn Ledger.free(edit self, channel: Channel, amount: Microamps) {
+  proved require amount <= @held[channel]
+  claim every each: Channel {
+    @held[each] + asked_by(@line, each)
+      == old @held[each] + asked_by(old @line, each) - if each == channel { amount } else { 0 }
+  }
+
+  claim every request in @line { (old @line).has(request) }
+  claim @line == left_waiting(old @line, @limit - old @total + amount)
+
+  @held[channel] -= amount
+  @total -= amount
 
   spec spare = @limit - @total
   waiting = replace(edit @line, [])
@@ -164,20 +187,38 @@ pub fn Ledger.try_exchange(
 ) -> Reservation? {
   require spent.channel == channel and spent.current.abs() <= @held[channel]
 
+  // Whoever is waiting, it succeeds exactly when it fits. So one that's no larger always does.
+  claim (result is not none) == (old @total - (old spent.current).abs() + current.abs() <= @limit)
+  claim if current.abs() <= (old spent.current).abs() { result is not none }
+  claim if result is some(reservation) {
+    reservation.channel == channel and reservation.current == current
+  }
+
+  // Only the two reservations change hands, and the oldest requests that fit get what's left.
+  spec change = (if result is none { 0 } else { current.abs() }) - (old spent.current).abs()
+  claim every each: Channel {
+    @held[each] + asked_by(@line, each)
+      == old @held[each] + asked_by(old @line, each) + if each == channel { change } else { 0 }
+  }
+
+  claim every request in @line { (old @line).has(request) }
+  claim @line == left_waiting(old @line, @limit - old @total - change)
+
   freed = spent.current.abs()
+  Reservation { .. } = take spent
   amount = current.abs()
   if not fits(amount, @total - freed, @limit) {
-    @release(take spent)
+    @free(channel, freed)
     return none
   }
 
   // What both pulses need stays on the books, so only the difference changes hands.
-  Reservation { .. } = take spent
   if amount < freed {
-    @release(Reservation { channel, current: freed - amount })
+    @free(channel, freed - amount)
   } else {
     @held[channel] += amount - freed
     @total += amount - freed
+    proof all_wait_if_none_fits(@line, @limit - @total)
   }
 
   Reservation { channel, current }

@@ -33,6 +33,23 @@ The exit code is 0 if every program reached its end, even with skips. It's 1 if 
 `--cutoff`, 2 for a mistake in the command or a program, and 3 if a file or the printed summary
 couldn't be written, even if a cell also reached the cutoff.
 
+## Joining steps
+
+Between two steps, another channel can take the current. To keep a balanced pair together, add a
+`joined` column, whose cells are `yes`, `no` or empty:
+
+    current_ua,duration_ms,joined
+    600,20,
+    -600,20,yes
+
+When a pulse or a rest runs to its end, a joined step after it begins straight away, ahead of any
+other channel. Whatever current it doesn't need goes to the oldest waiting requests that fit. Any
+number of steps can be joined in a row. The mark means nothing on a first step or after a skip, and
+a cutoff, a stop or a failed write still ends the channel.
+
+**A joined step that's larger than the one before it may not fit,** since the limit always holds.
+Then it waits like any other step, and can be skipped. A rehearsal shows whether that's likely.
+
 ## Rehearsing a run
 
     out/main --rehearse --limit 1000 --patience 500ms examples/*.csv
@@ -68,25 +85,30 @@ with the cutoff.
 ## What's proved, and what isn't
 
 **Proved of a real run.** A rehearsal keeps the same books and uses the same cells, so the lines
-about the total, requests, releases and switching a cell hold for it too.
+about the total, requests, releases, exchanges and switching a cell hold for it too.
 - There's one set of books, and its limit is the `--limit` that was parsed. The channels are given
   the parsed `--patience` and `--cutoff`.
 - The reserved total is the sum of what the channels hold. It's never over the limit or below zero.
 - A request succeeds exactly when it fits, and no request that fits is left in the waiting line.
 - A release takes only its own reservation off the books, and the current goes to the oldest waiting
   requests that fit.
-- The books cover every reservation that's released or collected after a wait, in any order of
-  calls.
+- A joined step exchanges the last pulse's reservation for its own. That succeeds exactly when it
+  fits, whoever is waiting, and so always if it's no larger. What's left goes to the oldest waiting
+  requests that fit.
+- The books cover every reservation that's released, exchanged or collected after a wait, in any
+  order of calls.
 - A channel takes its program's steps in order, and each step asks for its own current on its own
   channel. It has at most one pulse, at that current, and counts as run only if its whole duration
   passed. A skipped step doesn't switch the cell on.
+- A step asks by exchange exactly when it's joined and the step before it ran, unless the channel
+  ends first. None of the earlier pulse's current is freed before that.
 - Unless the run is being stopped, a step is skipped only after it has waited in line, and never if
   it's given current, however late the grant comes.
 - A step never counts as run if its cell ends past `--cutoff`. Without that option, none is cut off.
 - A channel ends at its first cutoff, stop or failed write, and not before its last step otherwise.
   Its summary says which, and counts the steps that were recorded as run and as skipped.
-- A pulse switches its cell on once, at the reserved current, and switches it off before releasing
-  the reservation. Nothing else switches a cell on.
+- A pulse switches its cell on once, at the reserved current, and switches it off before the
+  reservation is released or exchanged. Nothing else switches a cell on.
 - Switching a cell on or off keeps its charge and leaves the other cells alone, and a step's
   readings come from its own cell.
 - Unless a write fails, each step records one trace row, and before that logs its wait and its skip,
@@ -102,6 +124,8 @@ about the total, requests, releases and switching a cell hold for it too.
 - The channels' turns read no real clock and no random numbers.
 - Unless a channel has just been granted current, the next turn is the earliest, with ties in the
   order that NOTES.md gives. The log is in time order.
+- When a pulse has run and its row is written, a joined step after it asks by exchange, for its own
+  current. That's in the same turn, before any current is freed or given.
 - A step that's recorded as run lasted exactly its duration, and one that's skipped waited exactly
   the patience.
 - The search for a cut-off pulse's length gives a time at which the cell is within the cutoff, and
@@ -120,12 +144,15 @@ about the total, requests, releases and switching a cell hold for it too.
 - They end where a row or the summary is handed over to be written, and begin once the options
   and programs have been parsed.
 
-**Also checked at run time**, on every call: the books cover each reservation that's released or
-collected after a wait, and a channel joins the line only once, with a request that doesn't fit.
+**Also checked at run time**, on every call: the books cover each reservation that's released,
+exchanged or collected after a wait, an exchange stays on its own channel, and a channel joins the
+line only once, with a request that doesn't fit.
 
 **Only tested**
 - With all the channels running, what the cells draw stays within what's reserved, and nothing is
   left reserved at the end. Simulations check this through races, failed writes, cutoffs and stops.
+- That in a real run, no other channel gets to ask between a pulse's end and its joined step's
+  exchange. Simulations check this in many orders of tasks.
 - That a real wait lasts until patience runs out, that a channel wakes when it's granted current,
   and that the recorded times and currents are the real ones. The tests go up to a patience of 90
   minutes and a cutoff of 48 V.

@@ -1,12 +1,12 @@
 # Notes
 
 ## Open questions about the spec
-- What should a joined step do if it doesn't fit? It's meant to begin without waiting, but one that's
-  larger than the step before it may need current that other channels hold. Rules 1 and 4 come
-  first, so it waits, the earlier pulse's current goes to the waiting requests, and it's skipped if
-  its patience runs out. That can still split a pair. A step that's no larger than the one before it
-  never waits. To rule a split out, a run of joined steps would have to reserve its largest current
-  from the start.
+- What should a joined step do if it doesn't fit? It's meant to begin without waiting, but one
+  that's larger than the step before it may need current that other channels hold. Rules 1 and 4
+  come first, so it waits, the earlier pulse's current goes to the waiting requests, and it's
+  skipped if its patience runs out. That can still split a pair. A step that's no larger than the
+  one before it never waits. To rule a split out, a run of joined steps would have to reserve its
+  largest current from the start.
 - Should such a step wait at the front of the line? For now it has had its turn, and goes to the
   back like any other request.
 

@@ -58,8 +58,8 @@
 - Every program is read before anything runs or is written, so a mistake in one stops the whole run.
 - A program's columns are found by name, and it can't have any of the three twice. Other columns are
   ignored, and so is a row of nothing but spaces, tabs and commas. A duration is at least 1 ms.
-- A `joined` cell is `yes`, `no` or empty, in lower case, with any spaces around it ignored. Anything
-  else is a mistake, even on a first step.
+- A `joined` cell is `yes`, `no` or empty, in lower case, with any spaces around it ignored.
+  Anything else is a mistake, even on a first step.
 
 ## Other rules of a rehearsal
 - The clock starts at 0. A pulse lasts exactly its duration, a wait that ends in a skip lasts

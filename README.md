@@ -84,84 +84,89 @@ with the cutoff.
 
 ## What's proved, and what isn't
 
-**Proved of a real run.** A rehearsal keeps the same books and uses the same cells, so the lines
-about the total, requests, releases, exchanges and switching a cell hold for it too.
-- There's one set of books, and its limit is the `--limit` that was parsed. The channels are given
-  the parsed `--patience` and `--cutoff`.
+**Proved of the supply and the cells,** in both real runs and rehearsals
 - The reserved total is the sum of what the channels hold. It's never over the limit or below zero.
-- A request succeeds exactly when it fits, and no request that fits is left in the waiting line.
-- A release takes only its own reservation off the books, and the current goes to the oldest waiting
-  requests that fit.
-- A joined step exchanges the last pulse's reservation for its own. That succeeds exactly when it
-  fits, whoever is waiting, and so always if it's no larger. What's left goes to the oldest waiting
-  requests that fit.
-- The books cover every reservation that's released, exchanged or collected after a wait, in any
-  order of calls.
-- A channel takes its program's steps in order, and each step asks for its own current on its own
-  channel. It has at most one pulse, at that current, and counts as run only if its whole duration
-  passed. A skipped step doesn't switch the cell on.
-- A step asks by exchange exactly when it's joined and the step before it ran, unless the channel
-  ends first. None of the earlier pulse's current is freed before that.
-- Unless the run is being stopped, a step is skipped only after it has waited in line, and never if
-  it's given current, however late the grant comes.
-- A step never counts as run if its cell ends past `--cutoff`. Without that option, none is cut off.
-- A channel ends at its first cutoff, stop or failed write, and not before its last step otherwise.
-  Its summary says which, and counts the steps that were recorded as run and as skipped.
-- A pulse switches its cell on once, at the reserved current, and switches it off before the
-  reservation is released or exchanged. Nothing else switches a cell on.
-- Switching a cell on or off keeps its charge and leaves the other cells alone, and a step's
-  readings come from its own cell.
-- Unless a write fails, each step records one trace row, and before that logs its wait and its skip,
-  cutoff or stop. A pulse that waited and then ran logs its grant. The log and the trace agree on
-  how long it waited.
-- The channels' exit code is 3 if any failed to write or the summary couldn't be printed, or else 1
-  if any was cut off, or else 0.
+- A request succeeds exactly when it fits, and no request that fits is left waiting.
+- A release frees only its own reservation. The current goes to the oldest waiting requests that
+  fit.
+- A joined step *exchanges* the last pulse's reservation for its own. That succeeds exactly when the
+  new one fits, whoever is waiting, and so always if it's no larger. What's left goes to the oldest
+  waiting requests that fit.
 - A reservation can't be copied or forgotten, on any path. The compiler enforces this one.
+- A cell can only be switched on with a reservation, and at that reservation's current.
+- Switching a cell on or off keeps its charge and leaves the other cells alone.
 
-**Proved of a rehearsal**
-- The run that's reported and the run that's written have the parsed `--limit`, `--patience` and
-  `--cutoff`. Neither `peak` nor a total in the log is ever over the limit.
-- The channels' turns read no real clock and no random numbers.
-- Unless a channel has just been granted current, the next turn is the earliest, with ties in the
-  order that NOTES.md gives. The log is in time order.
-- When a pulse has run and its row is written, a joined step after it asks by exchange, for its own
-  current. That's in the same turn, before any current is freed or given.
+**Proved of a real run**
+- There's one supply, whose limit is `--limit`. The channels are given `--patience` and `--cutoff`.
+- A channel takes its program's steps in order. Each step asks for its own current, and has at most
+  one pulse, at that current. Its readings come from its own cell.
+- A step counts as run only if its whole duration passed. A skipped step doesn't switch the cell on.
+- Only a pulse switches a cell on, and it switches it off before its reservation is released or
+  exchanged.
+- A step asks for an exchange exactly when it's joined and the step before it ran, unless the
+  channel ends first. None of the earlier pulse's current is freed before that.
+- Unless the run is being stopped, a step is skipped only after it has waited, and never if it's
+  given current, however late that comes.
+- A step never counts as run if the `end_mv` in its trace is past `--cutoff`. Without that option,
+  no step is cut off.
+- A channel ends at its first cutoff, stop or failed write, or else after its last step. Its summary
+  says which, and counts the steps that were recorded as run and as skipped.
+- Unless a write fails, each step gets one trace row, and any wait, skip, cutoff or stop is logged
+  first. So is the grant, if the step waited and then ran. The log and the trace agree on how long
+  it waited.
+- The exit code that's worked out for the channels is 3 if any failed to write or the summary
+  couldn't be printed, or else 1 if any was cut off, or else 0.
+
+**Proved of a rehearsal.** It has its own code for taking steps, so the list for a real run doesn't
+carry over.
+- It's given `--limit`, `--patience` and `--cutoff`, both for its report and for its files.
+- Neither `peak` nor a total in the log is ever over the limit.
+- The channels read no real clock and no random numbers.
+- A channel that has just been granted current goes next. Otherwise the one that's due first does,
+  with ties in the order that NOTES.md gives. The log is in time order.
+- Once a pulse has run and its row is written, a joined step after it asks for an exchange, for its
+  own current, before any current is freed or given.
 - A step that's recorded as run lasted exactly its duration, and one that's skipped waited exactly
   the patience.
-- The search for a cut-off pulse's length gives a time at which the cell is within the cutoff, and
-  a microsecond later isn't. If it's past the cutoff from the start, that time is 0.
 - A program's planned charge is added up exactly.
 - No files are made without `--out`, or before the figures have been worked out. No figures are
-  printed once a channel has failed to write, a sync has failed or a signal has been noticed.
+  printed once a file has failed to be written or saved to disk, or a signal has been noticed.
 
-**Where the proofs stop**
-- A proof can't follow the books from one task to another. So that they cover every reservation is
-  proved in src/holders.stet, of the real books together with all that they've given out. That
-  carries over to a run if a channel has one task, and no release comes between a refusal and
-  joining the line. Those two are only tested.
+**Proved only in part**
+- The supply never has to take back more than a channel holds. That's proved for any order of
+  requests, releases and exchanges, in src/holders.stet. It assumes that a channel does one thing at
+  a time, and that no release comes between a request's refusal and the start of its wait. Those two
+  are only tested.
 - The proofs about a step's pulse and cell assume that each reservation is for the channel and the
-  current that were asked for. That's proved separately, of the books.
-- They end where a row or the summary is handed over to be written, and begin once the options
-  and programs have been parsed.
+  current that were asked for. That's proved separately, of the supply.
+- A rehearsal cuts a pulse off at its last microsecond within the cutoff. The search for that time
+  is proved: the cell is within the cutoff then, and a microsecond later isn't, or else the time is
+  0 for a cell that starts past it. That the search gets the right cutoff, and that its answer is
+  used, are only tested.
 
-**Also checked at run time**, on every call: the books cover each reservation that's released,
-exchanged or collected after a wait, an exchange stays on its own channel, and a channel joins the
-line only once, with a request that doesn't fit.
+**Also checked at run time**, on every call: a channel holds all the current that it releases,
+exchanges or collects after a wait. An exchange stays on its own channel. A channel waits with only
+one request at a time, and only if that doesn't fit.
 
 **Only tested**
+- Everything on the way in: parsing the options and the programs, which file goes to which channel,
+  and turning `duration_ms` into the duration that the proofs speak of.
+- Everything on the way out: writing the files and the summary, stopping at a signal, and the exit
+  code that the program ends with.
 - With all the channels running, what the cells draw stays within what's reserved, and nothing is
   left reserved at the end. Simulations check this through races, failed writes, cutoffs and stops.
 - That in a real run, no other channel gets to ask between a pulse's end and its joined step's
   exchange. Simulations check this in many orders of tasks.
 - That a real wait lasts until patience runs out, that a channel wakes when it's granted current,
-  and that the recorded times and currents are the real ones. The tests go up to a patience of 90
-  minutes and a cutoff of 48 V.
-- The cell's potentials, and that a pulse is cut off as it reaches the cutoff and no sooner. Both
-  are compared with a plain model over whole runs.
-- The rest of a rehearsal: which steps run, wait or are cut off, the other figures, the limits
-  above, and how a failed write or a stop ends a channel. Whole rehearsals are compared with a plain
-  model.
+  and that the recorded times, currents and potentials are the real ones. The tests go up to a
+  patience of 90 minutes and a cutoff of 48 V.
+- How a cell's potential is worked out, and that a pulse is cut off as it reaches the cutoff and no
+  sooner. Both are compared with a plain model over whole runs.
+- The rest of a rehearsal, which is also compared with a plain model:
+  - that each step asks for its own current, and that its cell is switched off after its pulse
+  - that a joined step begins at once if its exchange succeeds
+  - which steps run, wait or are cut off
+  - that `peak` is the true peak, and the figures for `ended`, `waited` and `charge`
+- A rehearsal's limits on size, and how a failed write or a stop ends one of its channels.
 - That a rehearsal repeats byte for byte, and that no step waits at `no waits from` while some step
   does at 1 µA less.
-- Parsing the options and the programs, which file goes to which channel, writing the files and
-  the summary, stopping at a signal, and the exit code that the program ends with.

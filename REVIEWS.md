@@ -54,3 +54,48 @@ In a copy, I made these seven slips together, and `stet prove` still proved all 
 - A rehearsal's `peak` is always 0.
 - A real pulse's `end_mv` is read for the time of its start, and that's compared with the cutoff.
 - No step lasts over 5 ms, since the claims share `Step.duration` with the code.
+
+## 2027-01-07, a second look at the same code (2856621)
+**No bug found.** This looks where the review above didn't, and its five cases still stand.
+
+### What I tried
+- 5,000 rehearsals with extreme values, against a model in exact integers and 60-digit decimals:
+  currents and durations up to 2^63 - 1, ten-year pulses, a patience of microseconds or millennia,
+  and cutoffs at or just beside a cell's first or settled potential. Every report and exit code
+  agreed, including 1,054 refusals at README.md's limits.
+- The release build: README.md's examples, and 1,200 real runs and rehearsals with a signal, a KILL,
+  a file size limit or too few open files, at random and together. Whenever a summary was printed,
+  it matched the traces, the rows were whole, and each skip was logged.
+- Real time: a pulse of 2 minutes (1 ms late), a wait of 100 s (38 ms late), and durations and
+  patiences just past where a 32-bit or 64-bit timer would wrap. Nothing ended early. Beside seven
+  channels that skip without pause, a cutoff came about 1 ms late. A run that was suspended past
+  both a pulse's end and another channel's patience granted the current, and didn't skip.
+- A signal while the programs are being read, from large files or a pipe that nobody writes to. The
+  command ended by that signal within 0.2 s, and wrote no files.
+- Odd paths for programs and `--out`, one pipe given twice, files that are empty, joined together
+  or cut short in the header, and sheets with 16,384 columns or a million blank rows.
+
+### For the owner to decide
+Each of these follows the rules as they're written. A row is `current_ua,duration_ms` and any third
+column, and the limit is 1000 unless another is given.
+
+1. **Two ditto marks in a column of notes drop steps without a word.** Take the rows `600,20,pair`
+   `-600,20,"` `600,20,"` `-600,20,last`, typed by hand. In CSV, all that's between the two quotes
+   is one note, so the third step is lost. Both kinds of run print `3 ran, 0 skipped, finished` and
+   exit with 0, and the cell keeps -12000 nC. `planned` is -12000 nC too, so comparing it with
+   `charge` shows nothing. A single ditto mark is refused. Should a note be refused if one of its
+   lines looks like a step?
+2. **A pair with unequal halves doesn't balance in a real run, even with no wait or skip.** Take 400
+   pairs of `400,1,` `-100,4,yes`, which rehearse to 0 nC. Each real pulse ran about 0.06 ms over,
+   which counts for more at the larger current. By its trace, the cell kept about 8000 nC, or 5% of
+   what went in. The exit code is 0, and a real run's summary gives no charge. Should it?
+3. **A program that rehearses within the cutoff can be cut off in a real run.** Take `50000,134`
+   `-50000,134` with `--limit 50000 --cutoff 4191`. Rehearsed, both steps run. In five real runs of
+   five, the first ran up to 0.24 ms late and was cut off, with exit code 1, so its other half never
+   ran. NOTES.md names this gap. Should README.md say to leave a margin below the cutoff?
+4. **One channel's joined steps can cost another half of its pair.** Take 50 pairs of `600,20,yes`
+   `-600,20,yes` on channel 1, and `500,20` `-500,20` on channel 2, with `--patience 1990ms`.
+   Channel 2 skips its first half, runs its second, and keeps -10000 nC. NOTES.md names this gap.
+5. **A real run rounds the patience up to a whole millisecond,** and a rehearsal doesn't. `1500us`
+   waits about 2.06 ms. With `10us`, 100,000 skipped steps take 107 s, though they rehearse to 1 s.
+   `0s` doesn't wait at all. Should NOTES.md say so, or such a patience be refused?

@@ -605,3 +605,15 @@ test "a pulse that passes the cutoff by running late isn't followed by its joine
     expect log_events() == ["1 1 cut_off 1000 0"]
   })
 }
+
+test "ditto marks in a column of notes are reported with their file and line" with scenarios {
+  mode = each("--rehearse", "--out out")
+  with_tool(() => {
+    write_file(
+      "a.csv",
+      "current_ua,duration_ms,note\n600,20,pair\n-600,20,\"\n600,20,\"\n-600,20,last\n",
+    )
+    expect run_command("{mode} --limit 1000 --patience 50ms a.csv")
+      == refused("a.csv: a cell has a line break or an unclosed quote, on line 3")
+  })
+}

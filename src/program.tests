@@ -106,6 +106,38 @@ test "other columns and blank rows, wherever they are, never change the steps" (
   expect parse(lines_of(steps, columns, others, blanks).join(each("\n", "\r\n"))) == expected
 }
 
+// Some of these notes open or close a quoted cell, and some are a whole one.
+table Note | text: Str     | is_whole: Bool {
+  empty    | ""            | true
+  plain    | "pair"        | true
+  quoted   | `"seed, 2"""` | true
+  ditto    | `"`           | false
+  opening  | `"as above`   | false
+  closing  | `2"`          | false
+  doubled  | `"2""`        | false
+}
+
+type NotedSteps = List<(Step, Note)> where it.size <= 4
+
+test "whatever the notes are, each line gives its own step or the program is refused" (
+  heading: Note,
+  noted: NotedSteps,
+) {
+  var rows: List<List<Text>> = [["current_ua", "duration_ms", "joined"]]
+  for (step, _) in noted { rows.push(cells_of(step)) }
+  notes = [heading] + noted.map(((_, note)) => note)
+  column = each(0..4)
+  for index, edit row in rows { row.insert(column, notes[index].text) }
+
+  text = rows.map(row => row.join(",")).join(each("\n", "\r\n", "\r"))
+  steps = parse(text) catch _ {
+    expect not notes.all(note => note.is_whole) or text.lines().size < rows.size
+    return
+  }
+
+  expect steps == noted.map(((step, _)) => step)
+}
+
 expect parse("current_ua,duration_ms\n").is_empty()
 
 test "a program needs its header" {

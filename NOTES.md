@@ -27,6 +27,8 @@
 10. No other channel is given current between a pulse's end and the joined step's turn. That turn is
     its request, which comes ahead of all others and succeeds or not by rule 4.
 11. Programs with no joined step run and rehearse just as they would if there were no such column.
+12. Each line after a program's header is blank or gives exactly one step, or the program is
+    refused.
 
 ## Other rules
 - A pulse reserves the size of its current, whatever its sign. Opposite pulses don't cancel.
@@ -57,7 +59,10 @@
   and ends the program by that signal.
 - Every program is read before anything runs or is written, so a mistake in one stops the whole run.
 - A program's columns are found by name, and it can't have any of the three twice. Other columns are
-  ignored, and so is a row of nothing but spaces, tabs and commas. A duration is at least 1 ms.
+  ignored. A duration is at least 1 ms.
+- A line is blank if it has nothing but spaces, tabs and commas. After the header, so is a row whose
+  cells are all empty but quoted.
+- A CR on its own counts as a line break in a cell.
 - A `joined` cell is `yes`, `no` or empty, in lower case, with any spaces around it ignored.
   Anything else is a mistake, even on a first step.
 

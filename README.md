@@ -20,6 +20,9 @@ a negative current is cathodic and 0 is a rest:
     200,200
     -200,200
 
+A row is one line. Cells may be quoted, but one with a line break in it is a mistake, even in a
+heading or a column of notes. So is a ditto mark (`"`), which opens a quoted cell.
+
 A program that isn't UTF-8 is refused, even if its only odd byte is a µ in a column of notes. In
 Excel, save it as "CSV UTF-8".
 

@@ -24,6 +24,32 @@ fn with_blank_rows_emptied(text: Str) -> Text {
     .join("\n")
 }
 
+pub type Mistake = line_break(line: Int)
+
+pub Mistake is Shown {
+  fn text(self) -> Text {
+    match self {
+      :line_break(line) => "a cell has a line break or an unclosed quote, on line {line}"
+    }
+  }
+}
+
+// Whether a quoted cell goes on past the end of this line, or holds a CR.
+fn has_broken_cell(line: Str) -> Bool {
+  if not line.has('"') { return false }
+
+  // Any other mistake is reported when the rows are decoded.
+  rows = csv.rows(line, ',') catch e { return e.kind is :unclosed_quote }
+  rows.any(row => row.any(cell => cell.has('\r')))
+}
+
+// CSV lets a quoted cell span lines, and so two stray quotes would hide the steps between them.
+fn check_lines(text: Str) {
+  if text.lines().find_where(line => has_broken_cell(line)) is some(index) {
+    fail Mistake.line_break(index + 1)
+  }
+}
+
 // Other columns may share a name, but two of a step's own could disagree.
 fn check_header(text: Str) {
   var reader = csv.reader(text, ',')
@@ -37,6 +63,7 @@ fn check_header(text: Str) {
 
 pub fn parse(text: Str) -> List<Step> {
   rows = with_blank_rows_emptied(text)
+  check_lines(rows)
   check_header(rows)
 
   options = csv.Options { header_rules: csv.HeaderRules { duplicate_names: :first } }

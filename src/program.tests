@@ -138,6 +138,30 @@ test "whatever the notes are, each line gives its own step or the program is ref
   expect steps == noted.map(((step, _)) => step)
 }
 
+test "a cell with a line break is reported on the line where it begins" {
+  (text, line) = each(
+    (`current_ua,duration_ms,"long|note"|1,1,`, 1),
+    (`,|current_ua,duration_ms,"joined|"|1,1,yes`, 2),
+    (`current_ua,duration_ms|1,1||"2|",2`, 4),
+    (`current_ua,duration_ms,a,b|1,1,"whole","two|| lines"`, 2),
+    (`current_ua,duration_ms,note|1,1,"|2,2,"quoted"`, 2),
+    (`current_ua,duration_ms,note|1,1,|2,2,"`, 3),
+  )
+  expect problem_with(text.replace("|", each("\n", "\r\n")))
+    == "a cell has a line break or an unclosed quote, on line {line}"
+}
+
+test "a CR on its own is a line break too" {
+  expect problem_with("current_ua,duration_ms,note\n1,1,\"\r2,2,\"\n")
+    == "a cell has a line break or an unclosed quote, on line 2"
+}
+
+test "a row is blank if every cell is empty, even in quotes, but not if it has a note" {
+  expect parse("current_ua,duration_ms,note\n\"\",\"\",\"\"\n").is_empty()
+  expect problem_with("current_ua,duration_ms,note\n,,rinse\n")
+    == "current_ua: is empty, but must be a whole number, on line 2"
+}
+
 expect parse("current_ua,duration_ms\n").is_empty()
 
 test "a program needs its header" {
@@ -165,6 +189,7 @@ fn problem_with_row(row: Str) -> Text { problem_with("current_ua,duration_ms\n{r
 
 test problem_with_row {
   "500"                     => "a row has a different number of cells than the header, on line 2"
+  "500,2\""                 => "an unquoted cell contains a quote, on line 2 (put the whole cell in quotes, and double any quote inside it)"
   "1.5,20"                  => "current_ua: must be a whole number, on line 2"
   "500,0"                   => "duration_ms: must be at least 1, on line 2"
   "-9223372036854775808,20" => "current_ua: is too large, on line 2"

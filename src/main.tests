@@ -617,3 +617,13 @@ test "ditto marks in a column of notes are reported with their file and line" wi
       == refused("a.csv: a cell has a line break or an unclosed quote, on line 3")
   })
 }
+
+test "a column headed Joined is reported with its file and line" with scenarios {
+  mode = each("--rehearse", "--out out")
+  with_tool(() => {
+    write_file("a.csv", "current_ua,duration_ms,Joined\n600,20,\n-600,20,yes\n")
+    write_program("b.csv", "700,100")
+    expect run_command("{mode} --limit 1000 --patience 50ms a.csv b.csv")
+      == refused("a.csv: joined: a heading has this name with capitals or odd spaces, on line 1")
+  })
+}

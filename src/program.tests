@@ -106,6 +106,51 @@ test "other columns and blank rows, wherever they are, never change the steps" (
   expect parse(lines_of(steps, columns, others, blanks).join(each("\n", "\r\n"))) == expected
 }
 
+table Padding | text: Str   | is_accepted: Bool {
+  nothing     | ""          | true
+  spaces      | "  "        | true
+  tab         | "\t"        | true
+  form_feed   | "\u{c}"     | false
+  vertical    | "\u{b}"     | false
+  no_break    | "\u{a0}"    | false
+  narrow      | "\u{202f}"  | false
+  ideographic | " \u{3000}" | false
+}
+
+test "a heading that reads as one of the three names is used or refused, and never ignored" (
+  capitals: List<u8>,
+  before: Padding,
+  after: Padding,
+) {
+  var headings: List<Text> = ["current_ua", "duration_ms", "joined"]
+  var cells: List<Text> = ["5", "9", "yes"]
+  column = each(0..3)
+  name = copy headings[column]
+  var letters = copy name.bytes
+  for at in capitals {
+    letters[Int(at) % name.size] = name.upper_ascii()[Int(at) % name.size]
+  }
+
+  typed = letters.utf8_lossy()
+
+  // It takes the place of the exact name, or comes after it.
+  is_extra = each(false, true)
+  heading = before.text + typed + after.text
+  if is_extra {
+    headings.push(heading)
+    cells.push(cells[column])
+  } else {
+    headings[column] = heading
+  }
+
+  text = "\n{headings.join(",")}\n{cells.join(",")}\n"
+  if typed == name and before.is_accepted and after.is_accepted and not is_extra {
+    expect parse(text) == [Step { current: 5, duration_ms: 9, joined: :yes }]
+  } else {
+    expect problem_with(text).ends_with(", on line 2")
+  }
+}
+
 // Some of these notes open or close a quoted cell, and some are a whole one.
 table Note | text: Str     | is_whole: Bool {
   empty    | ""            | true

@@ -9,6 +9,9 @@
   largest current from the start.
 - Should such a step wait at the front of the line? For now it has had its turn, and goes to the
   back like any other request.
+- Should a heading with an invisible character that isn't white space be a mistake too? For now,
+  white space is what Unicode calls that, so `joined` with a zero-width space (U+200B) is another
+  heading, and is ignored.
 
 ## Rules that must always hold
 1. The channels never have more current reserved than the supply's limit.

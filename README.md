@@ -20,6 +20,11 @@ a negative current is cathodic and 0 is a rest:
     200,200
     -200,200
 
+Columns are found by their headings, `current_ua`, `duration_ms` and `joined`, which may have
+ordinary spaces or tabs around them. A heading that differs from one of those only in capitals or in
+other white space around it, such as `Joined` or a no-break space, is a mistake. **Any other heading
+is ignored, even `join`.**
+
 A row is one line. Cells may be quoted, but one with a line break in it is a mistake, even in a
 heading or a column of notes. So is a ditto mark (`"`), which opens a quoted cell.
 

@@ -1,5 +1,6 @@
 // A channel's pulse program, which is a CSV file with a row for each step.
 import csv
+import unicode
 import ./supply { Current }
 
 pub type Milliseconds = Int where it >= 1, "must be at least 1"
@@ -24,12 +25,14 @@ fn with_blank_rows_emptied(text: Str) -> Text {
     .join("\n")
 }
 
-pub type Mistake = line_break(line: Int)
+pub type Mistake = line_break(line: Int) | near_miss(name: Text, line: Int)
 
 pub Mistake is Shown {
   fn text(self) -> Text {
     match self {
       :line_break(line) => "a cell has a line break or an unclosed quote, on line {line}"
+      :near_miss(name, line) =>
+        "{name}: a heading has this name with capitals or odd spaces, on line {line}"
     }
   }
 }
@@ -50,12 +53,21 @@ fn check_lines(text: Str) {
   }
 }
 
-// Other columns may share a name, but two of a step's own could disagree.
+// What the CSV reader's `trim_cells` removes.
+const cell_padding = ascii_set(" \t")
+
+// A heading that's nearly one of a step's own would be ignored like any other column. Those may
+// share a name, but two of a step's own could disagree.
 fn check_header(text: Str) {
   var reader = csv.reader(text, ',')
   if not reader.next() { return }
   for name in csv.column_names<Step>() {
-    if reader.row.count(heading => heading.trim() == name) > 1 {
+    headings = reader.row.filter(heading => unicode.name_key(heading) == name)
+    if headings.any(heading => heading.trim_chars(cell_padding) != name) {
+      fail Mistake.near_miss(name, reader.line)
+    }
+
+    if headings.size > 1 {
       fail csv.ParseError { line: reader.line, kind: :duplicate_column }
     }
   }

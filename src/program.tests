@@ -73,6 +73,7 @@ table Heading | text: Str {
   spaces      | " "
   note        | "note"
   similar     | "current_ma"
+  shorter     | "Join"
 }
 
 // Another column, and a blank row, each with the place where it goes.

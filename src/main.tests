@@ -627,3 +627,38 @@ test "a column headed Joined is reported with its file and line" with scenarios 
       == refused("a.csv: joined: a heading has this name with capitals or odd spaces, on line 1")
   })
 }
+
+test "a rest between two halves keeps their current" with scenarios {
+  with_tool(() => {
+    write_marked_program("a.csv", "600,20, 0,5,yes -600,20,yes")
+    write_program("b.csv", "700,100")
+    result = run_command("--rehearse --limit 1000 --patience 50ms a.csv b.csv")
+    expect result.exit_code == 0 and result.stderr == ""
+    expect result.stdout.lines() == [
+      "channel 1: 3 ran, 0 skipped, finished",
+      "channel 2: 1 ran, 0 skipped, finished",
+      "channel 1: ended 45.000 ms, waited 0.000 ms, charge 0 nC, planned 0 nC",
+      "channel 2: ended 145.000 ms, waited 45.000 ms, charge 70000 nC, planned 70000 nC",
+      "supply: peak 700 uA, no waits from 1300 uA",
+    ]
+  })
+}
+
+test "a group holds its largest current from its start" with scenarios {
+  with_tool(() => {
+    write_marked_program("a.csv", "300,30, -900,10,yes")
+    write_program("b.csv", "700,30")
+    write_program("c.csv", "800,100")
+    result = run_command("--rehearse --limit 1000 --patience 50ms a.csv b.csv c.csv")
+    expect result.exit_code == 0 and result.stderr == ""
+    expect result.stdout.lines() == [
+      "channel 1: 2 ran, 0 skipped, finished",
+      "channel 2: 1 ran, 0 skipped, finished",
+      "channel 3: 0 ran, 1 skipped, finished",
+      "channel 1: ended 40.000 ms, waited 0.000 ms, charge 0 nC, planned 0 nC",
+      "channel 2: ended 70.000 ms, waited 40.000 ms, charge 21000 nC, planned 21000 nC",
+      "channel 3: ended 50.000 ms, waited 50.000 ms, charge 0 nC, planned 80000 nC",
+      "supply: peak 900 uA, no waits from 2400 uA",
+    ]
+  })
+}

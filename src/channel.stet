@@ -171,6 +171,10 @@ fn run_step(
   claim if old kept is not none { Supply.try_exchange called or is_stopping returned true }
   claim before Supply.try_reserve(_, _) { not Supply.try_exchange returned some(_) }
 
+  // Once a group has begun, none of its steps waits or is skipped, unless the run is being stopped.
+  claim if old kept is not none { Supply.join_line never called }
+  claim if succeeds and result is :skipped { old kept is none or is_stopping returned true }
+
   // Current is kept just when the pulse ran and the next step is joined, and none of it is freed.
   claim if succeeds { (kept is not none) == (result is :ran and is_next_joined) }
   claim if kept is not none { Supply.release never called }

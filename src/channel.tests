@@ -401,7 +401,7 @@ test "in any order of tasks, the budget holds and every step is recorded" (
   }
 }
 
-test "in any order of tasks, a joined step that's no larger than its pulse never waits" (
+test "in any order of tasks, a step that's joined to a pulse runs, and never waits" (
   plans: [Plan; 8],
   patience_ticks: PatienceTicks,
 ) {
@@ -414,9 +414,7 @@ test "in any order of tasks, a joined step that's no larger than its pulse never
   expect_nothing_left()
   for row in Recorder.rows {
     next = programs[row.place.channel].get(row.place.number) else continue
-    if row.outcome is :ran
-        and next.joined == :yes
-        and next.current.abs() <= row.reading.drawn.abs() {
+    if row.outcome is :ran and next.joined == :yes {
       place = Place { ..row.place, number: row.place.number + 1, requested: next.current }
       expect Recorder.rows.any(later => later.place == place and later.outcome is :ran)
       expect not Recorder.events.any(event => event.place == place)

@@ -164,6 +164,9 @@ fn Bench.end_pulse(edit self, take spent: Reservation, begun: TraceRow) -> Turn?
       and not (Ledger.release called or Ledger.try_reserve called)
   }
 
+  // Once a group has begun, its next step follows at once, without waiting.
+  claim if succeeds and is_joined { result is some(next) and next.stage is :pulsing(_, _) }
+
   row = @switch_off(spent.channel, begun)
   next = @joined_to(row) else {
     @ledger.release(take spent)

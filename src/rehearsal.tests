@@ -466,9 +466,7 @@ test "by the traces alone, no supply or cell is overdriven, and nobody waits for
   }
 }
 
-test "by the traces alone, no pulse is parted from a joined step that's no larger" (
-  experiment: Experiment,
-) {
+test "by the traces alone, no pulse is parted from its joined step" (experiment: Experiment) {
   programs = experiment.programs()
   _ = run(programs, 1000, experiment.settings())
 
@@ -476,9 +474,7 @@ test "by the traces alone, no pulse is parted from a joined step that's no large
     rows = Recorder.rows.filter(row => row.place.channel == channel)
     for index, row in rows {
       next = program.get(index + 1) else continue
-      if row.outcome is :ran
-          and next.joined == :yes
-          and next.current.abs() <= row.reading.drawn.abs() {
+      if row.outcome is :ran and next.joined == :yes {
         expect rows[index + 1].outcome is :ran | :cut_off
         expect rows[index + 1].reading.start == row.reading.end
         expect not Recorder.events.any(event => {

@@ -1,14 +1,6 @@
 # Notes
 
 ## Open questions about the spec
-- What should a joined step do if it doesn't fit? It's meant to begin without waiting, but one
-  that's larger than the step before it may need current that other channels hold. Rules 1 and 4
-  come first, so it waits, the earlier pulse's current goes to the waiting requests, and it's
-  skipped if its patience runs out. That can still split a pair. A step that's no larger than the
-  one before it never waits. To rule a split out, a run of joined steps would have to reserve its
-  largest current from the start.
-- Should such a step wait at the front of the line? For now it has had its turn, and goes to the
-  back like any other request.
 - Should a heading with an invisible character that isn't white space be a mistake too? For now,
   white space is what Unicode calls that, so `joined` with a zero-width space (U+200B) is another
   heading, and is ignored.
@@ -27,24 +19,23 @@
 8. Rehearsed at the `no waits from` limit, no step waits. At 1 µA less, some step does, unless the
    figure is 0 and there's no such limit.
 9. A rehearsal keeps every rule of a real run about reservations, waits, skips and the cutoff.
-10. No other channel is given current between a pulse's end and the joined step's turn. That turn is
-    its request, which comes ahead of all others and succeeds or not by rule 4.
+10. Once a group has begun, none of its steps waits. No other channel is given current between a
+    pulse's end and its joined step's start, but for what the rest of the group doesn't need.
 11. Programs with no joined step run and rehearse just as they would if there were no such column.
 12. Each line after a program's header is blank or gives exactly one step, or the program is
     refused.
 
 ## Other rules
-- A pulse reserves the size of its current, whatever its sign. Opposite pulses don't cancel.
+- A step reserves the largest current of itself and the rest of its group, by size, whatever its
+  sign. Opposite pulses don't cancel.
 - Released current goes to the oldest waiting requests that fit, before any channel can ask again.
-  Only the same channel's joined step comes before them, and they get what it doesn't need.
 - A step is joined only to a pulse or a rest that ran to its end. On a first step or after a skip,
   the mark means nothing. After a cutoff, a stop or a failed write, the joined step doesn't run.
 - The earlier pulse's row is written before its joined step begins, so in a real run the cell is off
   for as long as that takes.
-- A run of joined steps can keep other channels waiting until they skip.
 - Small pulses may pass a large one that's waiting, even until it's skipped.
 - All channels have the same patience, and it starts again for each pulse.
-- A pulse that's larger than the whole supply waits and is skipped like any other.
+- A pulse or a group that needs more than the whole supply waits and is skipped like any other.
 - A skipped pulse's duration isn't waited out: the next step begins at once. Its trace row starts
   and ends at the time when the channel gave up.
 - A grant that comes just after patience runs out, but before the channel has given up, is used.
@@ -73,16 +64,13 @@
 - The clock starts at 0. A pulse lasts exactly its duration, a wait that ends in a skip lasts
   exactly the patience, and nothing else takes time.
 - A pulse that's cut off lasts the most whole microseconds that keep its cell within the cutoff. If
-  that's none, it's given its current and ends at that instant, having drawn nothing. Its current
-  still counts towards `peak` and `no waits from`.
+  that's none, it's given its current and ends at that instant, having drawn nothing. What it
+  reserves still counts towards `peak` and `no waits from`.
 - Things at one instant happen one at a time. The next is of the first of these kinds that's due, on
   the lowest channel: a pulse ends and its current goes to its joined step and then to the oldest
   waiting requests that fit, a wait runs out of patience, a channel asks for its next step.
-- So a joined step asks while a higher channel's pulse that ends at that instant still holds its
-  current. Both count towards `peak` and `no waits from`.
 - The log is in that order. The grants that a pulse's end allows come straight after it, oldest
-  first, and each of their rows has the total with all of them reserved. If its joined step has to
-  wait, that row comes before the grants, and has the same total.
+  first, and each of their rows has the total with all of them reserved.
 - A time or a figure that's too large is refused before anything is written.
 - A failed write changes when the other channels run. If that takes them past the clock's limit,
   they're recorded as stopped.

@@ -35,7 +35,8 @@ The `--out` folder has to be new or empty. It gets:
 - `channel-N.csv`, a trace with a row for each step: its outcome, the current requested and drawn,
   the wait, and the time and the cell's potential at the pulse's start and end.
 - `log.csv`, with a row whenever a channel begins to wait, is granted current after waiting, skips
-  a pulse, is cut off or is stopped.
+  a pulse, is cut off or is stopped. Its total is what's reserved, and `requested_ua` is the step's
+  own current, as in a trace.
 
 The exit code is 0 if every program reached its end, even with skips. It's 1 if a cell reached
 `--cutoff`, 2 for a mistake in the command or a program, and 3 if a file or the printed summary
@@ -50,13 +51,16 @@ Between two steps, another channel can take the current. To keep a balanced pair
     600,20,
     -600,20,yes
 
-When a pulse or a rest runs to its end, a joined step after it begins straight away, ahead of any
-other channel. Whatever current it doesn't need goes to the oldest waiting requests that fit. Any
-number of steps can be joined in a row. The mark means nothing on a first step or after a skip, and
-a cutoff, a stop or a failed write still ends the channel.
+A step and all the joined steps straight after it are a *group*, of any length. The mark means
+nothing on a program's first step.
 
-**A joined step that's larger than the one before it may not fit,** since the limit always holds.
-Then it waits like any other step, and can be skipped. A rehearsal shows whether that's likely.
+Each step reserves the largest current, by size, of itself and the rest of its group, and draws only
+its own. So the first step asks and waits for all that the group needs, and a joined step never
+waits. When a pulse ends, whatever the group no longer needs goes to the oldest waiting requests
+that fit. A cutoff, a stop or a failed write still ends the channel, and frees all that it held.
+
+**The price is that a group needs its largest current from its start.** So it may wait or be skipped
+more often, and keep other channels waiting longer, even until they skip.
 
 ## Rehearsing a run
 

@@ -87,12 +87,17 @@ spec fn keeps_charge(before: Rack, after: Rack, channel: Channel, now: Monotonic
 pub fn Rack.switch_on(edit self, reservation: Reservation, now: MonotonicTime) {
   claim every each: Channel {
     @current(each)
-      == if each == reservation.channel { reservation.current } else { (old self).current(each) }
+      == if each == reservation.channel {
+        reservation.demand.current
+      } else {
+        (old self).current(each)
+      }
   }
 
   claim keeps_charge(old self, self, reservation.channel, now)
 
-  @cells[reservation.channel] = @cells[reservation.channel].switched_to(reservation.current, now)
+  @cells[reservation.channel] =
+    @cells[reservation.channel].switched_to(reservation.demand.current, now)
 }
 
 pub fn Rack.switch_off(edit self, channel: Channel, now: MonotonicTime) {
@@ -118,7 +123,7 @@ pub fn Rack.time_to_cutoff(
   cutoff: Millivolts,
   now: MonotonicTime,
 ) -> Duration? {
-  @cells[reservation.channel].switched_to(reservation.current, now).time_to_cutoff(cutoff)
+  @cells[reservation.channel].switched_to(reservation.demand.current, now).time_to_cutoff(cutoff)
 }
 
 // Returns exactly how much of this reservation's pulse could run if it began now.
@@ -129,5 +134,6 @@ pub fn Rack.time_within(
   duration: Duration,
   now: MonotonicTime,
 ) -> Duration {
-  @cells[reservation.channel].switched_to(reservation.current, now).time_within(cutoff, duration)
+  @cells[reservation.channel].switched_to(reservation.demand.current, now)
+    .time_within(cutoff, duration)
 }

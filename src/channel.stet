@@ -4,7 +4,7 @@ import ./cells { Cells, Millivolts }
 import ./program { Step }
 import ./pulse { Reading, Spent }
 import ./records { Event, EventKind, Outcome, Place, Recorder, TraceRow }
-import ./supply { Channel, Reservation, Supply, Ticket }
+import ./supply { Channel, Demand, Reservation, Supply, Ticket }
 
 pub data Settings { patience: Duration, cutoff: Millivolts? = none }
 
@@ -24,9 +24,9 @@ type Answer = granted(Reservation) | in_line(Ticket)
 // A release between the refusal and joining the line would pass this request by.
 fn ask(place: Place) -> Answer {
   atomic Supply {
-    match Supply.try_reserve(place.channel, place.requested) {
+    match Supply.try_reserve(place.channel, place.demand) {
       some(reservation) => :granted(take reservation)
-      none => :in_line(Supply.join_line(place.channel, place.requested))
+      none => :in_line(Supply.join_line(place.channel, place.demand))
     }
   }
 }
@@ -72,8 +72,7 @@ fn release(take kept: Spent?) {
   if take kept is some(spent) { spent.release() }
 }
 
-// Other channels run only while this one waits, and nothing waits from a pulse's end to the
-// exchange. A joined step that's refused there goes on to ask like any other.
+// A joined step already holds all that it needs, so it doesn't wait or let other channels go first.
 fn get_headroom(place: Place, patience: Duration, take kept: Spent?) -> (Reservation?, Duration) {
   if kept is none { let_others_run() }
   if is_stopping() {
@@ -81,11 +80,7 @@ fn get_headroom(place: Place, patience: Duration, take kept: Spent?) -> (Reserva
     return (none, 0s)
   }
 
-  if take kept is some(spent) {
-    if take spent.try_exchange(place.channel, place.requested) is some(reservation) {
-      return (take reservation, 0s)
-    }
-  }
+  if take kept is some(spent) { return (spent.exchange(place.channel, place.demand), 0s) }
 
   match ask(place) {
     :granted(reservation) => (reservation, 0s)
@@ -148,28 +143,28 @@ fn run_step(
 ) -> Outcome {
   proved require duration > 0s
 
-  // A step asks for its own current, on its own channel, whether or not it has to wait.
-  claim before Supply.try_reserve(channel, current) {
-    channel == place.channel and current == place.requested
+  // A step asks for its own demand, on its own channel, whether or not it has to wait.
+  claim before Supply.try_reserve(channel, demand) {
+    channel == place.channel and demand == place.demand
   }
 
-  claim before Supply.join_line(channel, current) {
-    channel == place.channel and current == place.requested
+  claim before Supply.join_line(channel, demand) {
+    channel == place.channel and demand == place.demand
   }
 
-  claim before Supply.try_exchange(_, channel, current) {
-    channel == place.channel and current == place.requested
+  claim before Supply.exchange(_, channel, demand) {
+    channel == place.channel and demand == place.demand
   }
 
   // A step that had current kept for it asks in exchange, before it waits or frees any current.
-  claim before Supply.try_exchange(_, _, _) {
+  claim before Supply.exchange(_, _, _) {
     old kept is not none
       and not (let_others_run called or Timer.sleep called or Supply.release called)
-      and not (Supply.try_reserve called or Supply.try_exchange called)
+      and not (Supply.try_reserve called or Supply.exchange called)
   }
 
-  claim if old kept is not none { Supply.try_exchange called or is_stopping returned true }
-  claim before Supply.try_reserve(_, _) { not Supply.try_exchange returned some(_) }
+  claim if old kept is not none { Supply.exchange called or is_stopping returned true }
+  claim before Supply.try_reserve(_, _) { not Supply.exchange called }
 
   // Once a group has begun, none of its steps waits or is skipped, unless the run is being stopped.
   claim if old kept is not none { Supply.join_line never called }
@@ -187,7 +182,7 @@ fn run_step(
   // The cell draws the step's own current, in the step's only pulse.
   claim before Cells.switch_on(paid, _) {
     if supply.answered_as_asked() {
-      paid.channel == place.channel and paid.current == place.requested
+      paid.channel == place.channel and paid.demand == place.demand
     }
   }
 
@@ -217,7 +212,7 @@ fn run_step(
     is_stopping returned true
       or not (Supply.try_reserve returned some(_)
         or Supply.leave_line returned some(_)
-        or Supply.try_exchange returned some(_))
+        or Supply.exchange called)
   }
 
   // A step ends its channel early only for a cutoff that the user set, or for a stop.
@@ -282,7 +277,9 @@ pub fn run(channel: Channel, steps: [Step], settings: Settings) -> Summary {
   claim before run_step(place, duration, used, _, _) {
     done = run_step.calls.size
     done < steps.size
-      and place == Place { channel, number: done + 1, requested: steps[done].current }
+      and place.channel == channel
+      and place.number == done + 1
+      and place.demand.current == steps[done].current
       and duration == steps[done].duration()
       and used == settings
   }
@@ -307,9 +304,11 @@ pub fn run(channel: Channel, steps: [Step], settings: Settings) -> Summary {
   claim result.ran == run_step.calls.count(call => call.result is some(:ran))
   claim result.skipped == run_step.calls.count(call => call.result is some(:skipped))
 
+  amounts = program.amounts_to_reserve(steps)
   var summary = Summary {}, kept: Spent? = none
   for index, step in steps {
-    place = Place { channel, number: index + 1, requested: step.current }
+    demand = Demand { current: step.current, amount: amounts[index] }
+    place = Place { channel, number: index + 1, demand }
     is_next_joined = steps.get(index + 1) is some(next) and next.is_joined()
     outcome = run_step(place, step.duration(), settings, is_next_joined, edit kept) catch e {
       summary.ending = :write_failed("{e}")

@@ -43,6 +43,16 @@ fn steps(pairs: [(Int, Int)]) -> List<Step> {
   pairs.map(((current, duration_ms)) => Step { current, duration_ms })
 }
 
+fn exactly(current: Current) -> Demand { Demand { current, amount: current.abs() } }
+
+// The largest current of a step and the rest of its group, found by looking ahead.
+fn demand_of(program: [Step], index: Int) -> Demand {
+  var end = index + 1
+  while program.get(end)?.joined == :yes { end += 1 }
+  amount = program[index..end].map(step => step.current.abs()).max() else panic("it has a step")
+  Demand { current: program[index].current, amount }
+}
+
 // Every step has the mark, which means nothing on the first.
 fn joined(program: [Step]) -> List<Step> { program.map(step => Step { ..step, joined: :yes }) }
 
@@ -112,18 +122,19 @@ test "joined steps keep their current, and give up at once what they don't need"
   expect log_of(1) == ["waiting 5", "granted 60"] and log_of(2) == ["waiting 10", "granted 40"]
 }
 
-test "a joined step that doesn't fit waits behind the others, who get the current that it can't use" {
-  program = joined(steps([(300, 10), (-900, 10)]))
-  others = [steps([(500, 30)]), steps([(0, 1), (400, 5)]), steps([(0, 2), (600, 5)])]
-  _ = run_exactly([program] + others, 1s)
-  expect log_of(0) == ["waiting 10", "granted 35"]
-  expect log_of(2) == ["waiting 1", "granted 10"] and log_of(3) == ["waiting 2", "granted 30"]
+test "a group's first step waits for all that the group needs, and each pulse draws its own" {
+  program = steps([(0, 1)]) + steps([(300, 10)]) + joined(steps([(-900, 10), (100, 10)]))
+  _ = run_exactly([program, steps([(500, 30)]), steps([(0, 35), (200, 5)])], 1s)
+  expect trace_of(0) == ["ran 0-1", "ran 30-40", "ran 40-50", "ran 50-60"]
+  expect log_of(0) == ["waiting 1", "granted 30"] and log_of(2) == ["waiting 35", "granted 50"]
+  expect Recorder.events.map(event => event.supply_reserved) == [500, 900, 900, 300]
+  expect Recorder.rows.all(row => row.reading.drawn == row.place.demand.current)
 }
 
-test "a joined step that never fits is skipped, and the one after it asks as usual" {
-  program = joined(steps([(600, 10), (limit + 1, 10), (600, 10)]))
+test "a group that can never fit doesn't begin" {
+  program = joined(steps([(600, 10), (limit + 1, 10)]))
   _ = run_exactly([program, steps([(0, 5), (700, 30)])], 20ms)
-  expect trace_of(0) == ["ran 0-10", "skipped 30-30", "ran 40-50"]
+  expect trace_of(0)[0] == "skipped 20-20" and trace_of(1) == ["ran 0-5", "ran 5-35"]
 }
 
 test "a joined step can be cut off, and then the next doesn't ask" {
@@ -132,7 +143,7 @@ test "a joined step can be cut off, and then the next doesn't ask" {
   expect run(0, program, Settings { patience: 1s, cutoff: 60 })
     == Summary { ran: 1, ending: :cut_off }
   expect trace_of(0) == ["ran 0-10", "cut_off 10-70"]
-  expect Supply.try_exchange.calls.size == 1
+  expect Supply.exchange.calls.size == 1
   expect_nothing_left()
 }
 
@@ -140,19 +151,20 @@ test "after a failed write, the joined step doesn't ask, and the current is free
   Recorder.is_full = true
   summary = run(0, joined(steps([(600, 10), (-600, 10)])), Settings { patience: 1s })
   expect summary.ending is :write_failed(_)
-  expect Supply.try_exchange never called and Cells.switch_on.calls.size == 1
+  expect Supply.exchange never called and Cells.switch_on.calls.size == 1
   expect_nothing_left()
 }
 
 test "a stop between a pulse and its joined step frees the current, and the step doesn't run" {
-  place = Place { channel: 0, number: 2, requested: -600 }
+  place = Place { channel: 0, number: 2, demand: exactly(-600) }
   tasks.limit_waits(1s, () => {
-    (_, spent) = pulse.spend(Supply.try_reserve(0, 600) else panic("the supply is idle"), 10ms)
+    (_, spent) =
+      pulse.spend(Supply.try_reserve(0, exactly(600)) else panic("the supply is idle"), 10ms)
     _ = Timer.sleep(1h)  // The stop comes here.
     (none, _) = get_headroom(place, 1s, take spent) else panic("the step shouldn't get current")
   })
 
-  expect Supply.try_exchange never called
+  expect Supply.exchange never called
   expect_nothing_left()
 }
 
@@ -160,7 +172,7 @@ test "a stop between a pulse and its joined step frees the current, and the step
 type LastMomentSupply {}
 
 LastMomentSupply is Supply {
-  forward try_reserve, release, try_exchange, join_line, leave_line, reserved, reserved_by
+  forward try_reserve, release, exchange, join_line, leave_line, reserved, reserved_by
 
   fn is_waiting(self, _channel: Channel) -> Bool { true }
 }
@@ -253,7 +265,7 @@ fn expect_full_record(channel: Channel, program: [Step], patience: Duration, sum
 
   for index, row in rows {
     step = program[index]
-    expect row.place == Place { channel, number: index + 1, requested: step.current }
+    expect row.place == Place { channel, number: index + 1, demand: demand_of(program, index) }
     events = Recorder.events.filter(event => event.place == row.place)
     kinds = events.map(event => event.kind)
     if row.outcome is :ran {
@@ -279,6 +291,13 @@ fn drawn_at(time: MonotonicTime) -> Int {
     .sum(row => row.reading.drawn.abs())
 }
 
+// What the traces and the programs say that the running steps had reserved at this time.
+fn reserved_at(time: MonotonicTime, programs: Programs) -> Int {
+  Recorder.rows
+    .filter(row => row.reading.start <= time < row.reading.end)
+    .sum(row => demand_of(programs[row.place.channel], row.place.number - 1).amount)
+}
+
 test "by the traces alone, the supply is never overdrawn and nobody waits for spare current" (
   plans: [Plan; 8],
   patience_ticks: PatienceTicks,
@@ -293,10 +312,10 @@ test "by the traces alone, the supply is never overdrawn and nobody waits for sp
   }
 
   for row in Recorder.rows {
-    expect drawn_at(row.reading.start) <= limit
+    expect drawn_at(row.reading.start) <= reserved_at(row.reading.start, programs) <= limit
     expect row.waited <= patience
     for ago in 1..=row.waited.ms() {
-      expect drawn_at(row.reading.start - 1ms * ago) + row.place.requested.abs() > limit
+      expect reserved_at(row.reading.start - 1ms * ago, programs) + row.place.demand.amount > limit
     }
   }
 }
@@ -338,7 +357,7 @@ fn expect_plain_potentials(channel: Channel, cutoff: Millivolts?) {
     }
 
     if row.outcome is :cut_off {
-      expect cell.mv(row.place.requested).abs() > edge - plain_cell_error_mv
+      expect cell.mv(row.place.demand.current).abs() > edge - plain_cell_error_mv
     }
 
     now = reading.end
@@ -415,7 +434,8 @@ test "in any order of tasks, a step that's joined to a pulse runs, and never wai
   for row in Recorder.rows {
     next = programs[row.place.channel].get(row.place.number) else continue
     if row.outcome is :ran and next.joined == :yes {
-      place = Place { ..row.place, number: row.place.number + 1, requested: next.current }
+      demand = demand_of(programs[row.place.channel], row.place.number)
+      place = Place { ..row.place, number: row.place.number + 1, demand }
       expect Recorder.rows.any(later => later.place == place and later.outcome is :ran)
       expect not Recorder.events.any(event => event.place == place)
     }
@@ -423,13 +443,15 @@ test "in any order of tasks, a step that's joined to a pulse runs, and never wai
 }
 
 test "in any order of tasks, no other channel takes spare current just before a joined step" {
-  // The others ask as the first pulse ends, for current that's spare until the joined step begins.
+  // The others ask as the first pulse ends, for current that isn't drawn until the joined step
+  // begins.
   program = joined(steps([(100, 10), (limit, 100)]))
   programs = [program] + List.filled(7, steps([(0, 10), (100, 100)]))
   _ = simulate(only: [], () => run_all(programs, Settings { patience: 1h }))
 
   // Rows are kept in the order of their pulses' ends, and a rest that ends earlier may ask earlier.
   if Recorder.rows[0].place.channel == 0 { expect log_of(0).is_empty() }
+  expect not Recorder.events.any(event => event.place.channel == 0 and event.place.number == 2)
 }
 
 test "a channel that fails at any write leaves nothing reserved, and the others finish" {
@@ -491,23 +513,18 @@ test "a run that's stopped at any time leaves nothing reserved, and skips nothin
 locked type LockedLedger { ledger: Ledger }
 
 LockedLedger is Supply {
-  fn try_reserve(edit self, channel: Channel, current: Current) -> Reservation? {
-    @ledger.try_reserve(channel, current)
+  fn try_reserve(edit self, channel: Channel, demand: Demand) -> Reservation? {
+    @ledger.try_reserve(channel, demand)
   }
 
   fn release(edit self, take reservation: Reservation) { @ledger.release(take reservation) }
 
-  fn try_exchange(
-    edit self,
-    take spent: Reservation,
-    channel: Channel,
-    current: Current,
-  ) -> Reservation? {
-    @ledger.try_exchange(take spent, channel, current)
+  fn exchange(edit self, take spent: Reservation, channel: Channel, demand: Demand) -> Reservation {
+    @ledger.exchange(take spent, channel, demand)
   }
 
-  fn join_line(edit self, channel: Channel, current: Current) -> Ticket {
-    @ledger.join_line(channel, current)
+  fn join_line(edit self, channel: Channel, demand: Demand) -> Ticket {
+    @ledger.join_line(channel, demand)
   }
 
   fn leave_line(edit self, take ticket: Ticket) -> Reservation? { @ledger.leave_line(take ticket) }
@@ -517,7 +534,7 @@ LockedLedger is Supply {
 }
 
 fn ask_and_give_back(channel: Channel) {
-  match ask(Place { channel, number: 1, requested: limit }) {
+  match ask(Place { channel, number: 1, demand: exactly(limit) }) {
     :granted(reservation) => Supply.release(take reservation)
     :in_line(ticket) => if take Supply.leave_line(take ticket) is some(reservation) {
       Supply.release(take reservation)

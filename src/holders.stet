@@ -4,7 +4,7 @@
 // doesn't run, puts the real Ledger together with all that it has given out, and lets those be used
 // in any order. That covers every run, since there's one Ledger, only it makes reservations and
 // tickets, and they can't be copied. A new Ledger method that edits needs a method here too.
-import ./supply { Channel, Current, Ledger, Microamps, Request, Reservation, Ticket, asked_by }
+import ./supply { Channel, Demand, Ledger, Microamps, Request, Reservation, Ticket, asked_by }
 
 pub type Holders { ledger: Ledger, reservations: List<Reservation>, tickets: List<Ticket> }
   // The books have exactly what's been given out, as current that's either held or asked for.
@@ -21,11 +21,11 @@ pub type Holders { ledger: Ledger, reservations: List<Reservation>, tickets: Lis
   }
 
 spec fn reserved_for(reservations: [Reservation], channel: Channel) -> Int {
-  reservations.sum(each => if each.channel == channel { each.current.abs() } else { 0 })
+  reservations.sum(each => if each.channel == channel { each.demand.amount } else { 0 })
 }
 
 spec fn promised_to(tickets: [Ticket], channel: Channel) -> Int {
-  tickets.sum(each => if each.channel == channel { each.current.abs() } else { 0 })
+  tickets.sum(each => if each.channel == channel { each.demand.amount } else { 0 })
 }
 
 pub fn Holders.new(limit: Microamps) -> Holders {
@@ -33,14 +33,14 @@ pub fn Holders.new(limit: Microamps) -> Holders {
 }
 
 // A channel takes one step at a time, and no ticket outlives its step.
-pub fn Holders.ask(edit self, channel: Channel, current: Current) {
+pub fn Holders.ask(edit self, channel: Channel, demand: Demand) {
   proved require not @tickets.any(ticket => ticket.channel == channel)
   claim never panics
 
-  match @ledger.try_reserve(channel, current) {
+  match @ledger.try_reserve(channel, demand) {
     some(reservation) => @reservations.push(take reservation)
     // allow(slow-guard): the program doesn't run this model
-    none => @tickets.push(@ledger.join_line(channel, current))
+    none => @tickets.push(@ledger.join_line(channel, demand))
   }
 }
 
@@ -50,7 +50,7 @@ pub fn Holders.leave_line(edit self, at: Int) {
 
   spec channel = @tickets[at].channel
   proof asks_at_most_once(@ledger.line, channel, promised_to(@tickets, channel))
-  prove promised_to(@tickets, channel) == @tickets[at].current.abs()
+  prove promised_to(@tickets, channel) == @tickets[at].demand.amount
 
   // allow(slow-guard): the program doesn't run this model
   if take @ledger.leave_line(@tickets.remove(at)) is some(reservation) {
@@ -68,16 +68,16 @@ pub fn Holders.release(edit self, at: Int) {
   @ledger.release(@reservations.remove(at))
 }
 
-pub fn Holders.exchange(edit self, at: Int, current: Current) {
-  proved require 0 <= at < @reservations.size
+// A joined step never reserves more than the step before it.
+pub fn Holders.exchange(edit self, at: Int, demand: Demand) {
+  proved require 0 <= at < @reservations.size and demand.amount <= @reservations[at].demand.amount
   claim never panics
 
   channel = @reservations[at].channel
   proof asks_at_most_once(@ledger.line, channel, promised_to(@tickets, channel))
 
-  if take @ledger.try_exchange(@reservations.remove(at), channel, current) is some(reservation) {
-    @reservations.push(take reservation)
-  }
+  reservation = @ledger.exchange(@reservations.remove(at), channel, demand)
+  @reservations.push(take reservation)
 }
 
 proof fn asks_at_most_once(line: [Request], channel: Channel, amount: Int) {

@@ -2,7 +2,8 @@ const limit = 10
 
 // These sizes make requests compete, fill the supply exactly and exceed it.
 type Amount = Int where -11 <= it <= 11
-type Action = ask(Channel, Amount) | leave_line(u8) | release(u8) | exchange(u8, Amount)
+type Spare = Int where 0 <= it <= 3
+type Action = ask(Channel, Amount, Spare) | leave_line(u8) | release(u8) | exchange(u8, Amount)
 
 // The books as NOTES.md describes them: a list of requests, oldest first.
 data Entry { channel: Channel, amount: Int, is_granted: Bool = false }
@@ -18,16 +19,19 @@ fn PlainBooks.grant_what_fits(edit self) {
   }
 }
 
-fn PlainBooks.release(edit self, channel: Channel, current: Int) {
-  entry = Entry { channel, amount: current.abs(), is_granted: true }
+fn PlainBooks.release(edit self, channel: Channel, amount: Int) {
+  entry = Entry { channel, amount, is_granted: true }
   @entries.remove(@entries.find(entry) else panic("the plain books didn't grant this"))
 }
 
 fn take_action(action: Action, edit holders: Holders, edit books: PlainBooks) {
   match action {
-    :ask(channel, current) => if not holders.tickets.any(ticket => ticket.channel == channel) {
-      holders.ask(channel, current)
-      books.entries.push(Entry { channel, amount: current.abs() })
+    :ask(channel, current, spare) => if not holders.tickets.any(
+      ticket => ticket.channel == channel
+    ) {
+      amount = current.abs() + spare
+      holders.ask(channel, Demand { current, amount })
+      books.entries.push(Entry { channel, amount })
     }
     :leave_line(choice) => if holders.tickets.size > 0 {
       at = Int(choice) % holders.tickets.size
@@ -37,17 +41,17 @@ fn take_action(action: Action, edit holders: Holders, edit books: PlainBooks) {
     }
     :release(choice) => if holders.reservations.size > 0 {
       at = Int(choice) % holders.reservations.size
-      books.release(holders.reservations[at].channel, holders.reservations[at].current)
+      books.release(holders.reservations[at].channel, holders.reservations[at].demand.amount)
       holders.release(at)
     }
     :exchange(choice, current) => if holders.reservations.size > 0 {
       at = Int(choice) % holders.reservations.size
       channel = holders.reservations[at].channel
-      books.release(channel, holders.reservations[at].current)
-      holders.exchange(at, current)
-      if books.total() + current.abs() <= limit {
-        books.entries.push(Entry { channel, amount: current.abs(), is_granted: true })
-      }
+      held = holders.reservations[at].demand.amount
+      amount = min(current.abs(), held)
+      books.release(channel, held)
+      holders.exchange(at, Demand { current: current.sign() * amount, amount })
+      books.entries.push(Entry { channel, amount, is_granted: true })
     }
   }
 

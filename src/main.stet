@@ -18,7 +18,7 @@ claim never uses Cells.switch_on except [pulse.spend, rehearsal.Bench.begin_puls
 
 // Current is asked for only by a step, so `run_step`'s claims cover every request of a real run.
 claim never uses Supply.try_reserve except [channel.run_step, rehearsal.Bench.ask]
-claim never uses Supply.try_exchange except [channel.run_step, rehearsal.Bench.end_pulse]
+claim never uses Supply.exchange except [channel.run_step, rehearsal.Bench.end_pulse]
 claim never uses Supply.join_line except [channel.run_step, rehearsal.Bench.ask]
 
 // A real run has one supply, and its limit is the one that the user gave.

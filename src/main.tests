@@ -549,7 +549,7 @@ test "a joined step may be larger than the one before it" with scenarios {
       "channel 2: 1 ran, 0 skipped, finished",
       "channel 1: ended 40.000 ms, waited 0.000 ms, charge 0 nC, planned 0 nC",
       "channel 2: ended 60.000 ms, waited 40.000 ms, charge 16000 nC, planned 16000 nC",
-      "supply: peak 900 uA, no waits from 1100 uA",
+      "supply: peak 900 uA, no waits from 1700 uA",
     ]
   })
 }
@@ -659,6 +659,47 @@ test "a group holds its largest current from its start" with scenarios {
       "channel 2: ended 70.000 ms, waited 40.000 ms, charge 21000 nC, planned 21000 nC",
       "channel 3: ended 50.000 ms, waited 50.000 ms, charge 0 nC, planned 80000 nC",
       "supply: peak 900 uA, no waits from 2400 uA",
+    ]
+  })
+}
+
+test "a group gives up its current as it needs less, and other headings are ignored"
+    with scenarios {
+  with_tool(() => {
+    write_file(
+      "a.csv",
+      """
+        current_ua,duration_ms,joined,note
+        200,10,,"seed, gently"
+        800,10,yes,"2"" disc"
+        -250,40,yes,
+        """,
+    )
+    write_file("b.csv", "current_ua,duration_ms,join\n700,10,\n900,10,yes\n")
+    result = run_command("--rehearse --limit 1000 --patience 50ms a.csv b.csv")
+    expect result.exit_code == 0 and result.stderr == ""
+    expect result.stdout.lines() == [
+      "channel 1: 3 ran, 0 skipped, finished",
+      "channel 2: 2 ran, 0 skipped, finished",
+      "channel 1: ended 60.000 ms, waited 0.000 ms, charge 0 nC, planned 0 nC",
+      "channel 2: ended 70.000 ms, waited 50.000 ms, charge 16000 nC, planned 16000 nC",
+      "supply: peak 950 uA, no waits from 1700 uA",
+    ]
+  })
+}
+
+test "a cutoff frees all that its group held" with scenarios {
+  with_tool(() => {
+    write_marked_program("a.csv", "60000,20, 70000,1000,yes -90000,10,yes")
+    write_program("b.csv", "20000,10")
+    result = run_command("--rehearse --limit 100000 --patience 1s --cutoff 6000 a.csv b.csv")
+    expect result.exit_code == 1 and result.stderr == ""
+    expect result.stdout.lines() == [
+      "channel 1: 1 ran, 0 skipped, cut off",
+      "channel 2: 1 ran, 0 skipped, finished",
+      "channel 1: ended 144.642 ms, waited 0.000 ms, charge 9924940 nC, planned 70300000 nC",
+      "channel 2: ended 154.642 ms, waited 144.642 ms, charge 200000 nC, planned 200000 nC",
+      "supply: peak 90000 uA, no waits from 110000 uA",
     ]
   })
 }

@@ -43,7 +43,7 @@ pub Output is Recorder {
     add_row(@trace_files[row.place.channel], [
       "{row.place.number}",
       row.outcome.name,
-      "{row.place.requested}",
+      "{row.place.demand.current}",
       "{row.reading.drawn}",
       ms_text(row.waited),
       ms_text(row.reading.start - @start),
@@ -59,7 +59,7 @@ pub Output is Recorder {
       "{event.place.channel + 1}",
       "{event.place.number}",
       event.kind.name,
-      "{event.place.requested}",
+      "{event.place.demand.current}",
       ms_text(event.waited),
       "{event.supply_reserved}",
     ])

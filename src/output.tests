@@ -2,10 +2,11 @@ import sim
 import system { FakeDisk }
 import ./pulse { Reading }
 import ./records { EventKind, Place }
+import ./supply { Demand }
 
 with Fs, Disk, FileInfo, FileControl = FakeDisk.new()
 
-const place = Place { channel: 1, number: 3, requested: -500 }
+const place = Place { channel: 1, number: 3, demand: Demand { current: -500, amount: 600 } }
 
 fn skip_in(output: Output) -> Event {
   Event { at: output.start + 40_250us, place, kind: :skipped, waited: 30ms, supply_reserved: 600 }

@@ -1,7 +1,7 @@
 // A channel's pulse program, which is a CSV file with a row for each step.
 import csv
 import unicode
-import ./supply { Current }
+import ./supply { Current, Microamps }
 
 pub type Milliseconds = Int where it >= 1, "must be at least 1"
 
@@ -13,8 +13,19 @@ pub Step is csv.Csv { current as "current_ua" }
 
 pub fn Step.duration(self) -> Duration { Duration.from_ms(@duration_ms) }
 
-// A joined step asks for its current as the pulse before it ends, ahead of the other channels.
+// A step and all the joined steps straight after it are a group.
 pub fn Step.is_joined(self) -> Bool { @joined is some(:yes) }
+
+// Each step reserves the largest current of itself and the rest of its group.
+pub fn amounts_to_reserve(steps: [Step]) -> List<Microamps> {
+  var amounts = List<Microamps>.filled(steps.size, 0), needed_later: Microamps = 0
+  for at, step in reverse steps {
+    amounts[at] = max(step.current.abs(), needed_later)
+    needed_later = if step.is_joined() { amounts[at] } else { 0 }
+  }
+
+  amounts
+}
 
 const blank_row_chars = ascii_set(" \t,")
 

@@ -41,6 +41,12 @@ test "only yes joins a step" {
   expect steps.map(step => step.is_joined()) == [true, false, false, true, false]
 }
 
+test "a step reserves the largest current of itself and the rest of its group" {
+  rows = "100,1,yes 0,1,yes -900,1,yes 200,1,yes 300,1,yes 50,1,no 1000,1, -70,1,yes"
+  steps = parse("current_ua,duration_ms,joined\n" + rows.replace(" ", "\n"))
+  expect amounts_to_reserve(steps) == [900, 900, 900, 300, 300, 50, 1000, 70]
+}
+
 test "any other mark is a mistake, even on the first step" {
   mark = each("maybe", "Yes", "NO", "y", "true", "1", "0")
   expect problem_with("current_ua,duration_ms,joined\n\n600,20,{mark}\n")

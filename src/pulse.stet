@@ -1,6 +1,6 @@
 // Spends a reservation on a pulse.
 import ./cells { Cells }
-import ./supply { Channel, Current, Reservation, Supply }
+import ./supply { Channel, Current, Demand, Reservation, Supply }
 
 // What a cell did during one step.
 pub data Reading {
@@ -21,18 +21,18 @@ pub fn Spent.release(take self) {
   Supply.release(take reservation)
 }
 
-pub fn Spent.try_exchange(take self, channel: Channel, current: Current) -> Reservation? {
+pub fn Spent.exchange(take self, channel: Channel, demand: Demand) -> Reservation {
   Spent { reservation } = take self
-  Supply.try_exchange(take reservation, channel, current)
+  Supply.exchange(take reservation, channel, demand)
 }
 
 pub fn spend(take reservation: Reservation, duration: Duration) -> (Pulse, Spent) {
   // The reservation pays for exactly one pulse.
   claim Cells.switch_on.calls.size == 1
   claim result.1.reservation.channel == old reservation.channel
-    and result.1.reservation.current == old reservation.current
+    and result.1.reservation.demand == old reservation.demand
   claim before Cells.switch_on(paid, _) {
-    paid.channel == reservation.channel and paid.current == reservation.current
+    paid.channel == reservation.channel and paid.demand == reservation.demand
   }
 
   // The cell stays on for the whole duration, unless the pulse is reported as interrupted.

@@ -6,7 +6,8 @@ import ./supply { Ledger }
 with Supply = Ledger.new(1000), Cells = Rack.new(Clock.monotonic())
 
 fn reserve(current: Current) -> Reservation {
-  Supply.try_reserve(2, current) else panic("the test expected this to fit")
+  Supply.try_reserve(2, Demand { current, amount: current.abs() })
+    else panic("the test expected this to fit")
 }
 
 fn spend_and_release(current: Current, duration: Duration) -> Pulse {

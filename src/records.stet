@@ -1,10 +1,10 @@
 // What a run writes down: a trace for each channel, and one log for all of them.
 import io
 import ./pulse { Reading }
-import ./supply { Channel, Current, Microamps }
+import ./supply { Channel, Demand, Microamps }
 
 // A step of one channel's program. `number` counts from 1.
-pub data Place { channel: Channel, number: Int, requested: Current }
+pub data Place { channel: Channel, number: Int, demand: Demand }
 
 pub type Outcome = ran | skipped | cut_off | stopped
 

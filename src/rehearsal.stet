@@ -6,7 +6,7 @@ import ./channel { Programs, Settings, Summary }
 import ./program { Step }
 import ./pulse { Reading }
 import ./records { Event, EventKind, Outcome, Place, Recorder, TraceRow }
-import ./supply { Channel, Ledger, Microamps, Reservation, Ticket }
+import ./supply { Channel, Demand, Ledger, Microamps, Reservation, Ticket }
 
 // The clock covers 2^60 µs. A sum of times stops at `end_of_clock`, so only earlier ones are exact.
 pub const start = MonotonicTime.distant_past()
@@ -36,6 +36,7 @@ fn Turn.order(self) -> (MonotonicTime, Int, Channel) {
 
 type Bench {
   programs: [List<Step>],
+  amounts: List<List<Microamps>>,  // What each of the programs' steps reserves.
   settings: Settings,
   ledger: Ledger,
   rack: Rack,
@@ -72,11 +73,15 @@ fn Bench.next_turn(self, agenda: [Turn]) -> (Int, MonotonicTime)? {
   (first, agenda[first].due)
 }
 
+fn Bench.place_after(self, channel: Channel, steps_done: Int) -> Place? {
+  step = try @programs[channel].get(steps_done)
+  demand = Demand { current: step.current, amount: @amounts[channel][steps_done] }
+  Place { channel, number: steps_done + 1, demand }
+}
+
 // Returns the turn in which a channel asks for its next step, if it has one.
 fn Bench.step_after(self, channel: Channel, steps_done: Int) -> Turn? {
-  step = try @programs[channel].get(steps_done)
-  place = Place { channel, number: steps_done + 1, requested: step.current }
-  Turn { place, due: @now, stage: :asking }
+  Turn { place: try @place_after(channel, steps_done), due: @now, stage: :asking }
 }
 
 fn Bench.log(self, place: Place, kind: EventKind, waited: Duration) {
@@ -146,20 +151,20 @@ fn Bench.switch_off(edit self, channel: Channel, begun: TraceRow) -> TraceRow {
 fn Bench.joined_to(self, row: TraceRow) -> Place? {
   step = try @programs[row.place.channel].get(row.place.number)
   if row.outcome is not :ran or not step.is_joined() { return none }
-  Place { ..row.place, number: row.place.number + 1, requested: step.current }
+  @place_after(row.place.channel, row.place.number)
 }
 
-// A joined step asks within this same turn, so that no other channel can come between.
+// A joined step begins within this same turn, so that no other channel can come between.
 fn Bench.end_pulse(edit self, take spent: Reservation, begun: TraceRow) -> Turn? {
-  // The request is made exactly when the pulse ran and the next step is joined, unless the pulse's
+  // The exchange is made exactly when the pulse ran and the next step is joined, unless the pulse's
   // row can't be written. It's that step's own, and no current is freed or given before it.
   spec next_step = (old @programs).get(begun.place.channel)?.get(begun.place.number)
   spec is_joined = begun.outcome is :ran and next_step?.joined == :yes
-  claim if succeeds { (Ledger.try_exchange called) == is_joined }
-  claim before Ledger.try_exchange(_, _, channel, current) {
+  claim if succeeds { (Ledger.exchange called) == is_joined }
+  claim before Ledger.exchange(_, _, channel, demand) {
     is_joined
       and channel == begun.place.channel
-      and next_step?.current == current
+      and next_step?.current == demand.current
       and Recorder.trace returned _
       and not (Ledger.release called or Ledger.try_reserve called)
   }
@@ -178,10 +183,8 @@ fn Bench.end_pulse(edit self, take spent: Reservation, begun: TraceRow) -> Turn?
     fail e
   }
 
-  match @ledger.try_exchange(take spent, next.channel, next.requested) {
-    some(reservation) => @begin_pulse(take reservation, next, 0s)
-    none => @ask(next)
-  }
+  reservation = @ledger.exchange(take spent, next.channel, next.demand)
+  @begin_pulse(take reservation, next, 0s)
 }
 
 fn Bench.withdraw(edit self, take ticket: Ticket) {
@@ -190,12 +193,12 @@ fn Bench.withdraw(edit self, take ticket: Ticket) {
 }
 
 fn Bench.ask(edit self, place: Place) -> Turn {
-  if take @ledger.try_reserve(place.channel, place.requested) is some(reservation) {
+  if take @ledger.try_reserve(place.channel, place.demand) is some(reservation) {
     return @begin_pulse(take reservation, place, 0s)
   }
 
   // allow(slow-guard): the line holds at most one request for each channel
-  ticket = @ledger.join_line(place.channel, place.requested)
+  ticket = @ledger.join_line(place.channel, place.demand)
   @log(place, :waiting, 0s) catch e {
     @withdraw(take ticket)
     fail e
@@ -304,6 +307,7 @@ pub fn run(programs: Programs, limit: Microamps, settings: Settings) -> Rehearse
 
   var bench = Bench {
     programs,
+    amounts: programs.map(steps => program.amounts_to_reserve(steps)),
     settings,
     ledger: Ledger.new(limit),
     rack: Rack.new(start),

@@ -99,28 +99,27 @@ test "a pulse that can't begin is given its current, and frees it at that instan
   expect rehearsed.summaries[1] == Summary { ending: :cut_off }
 }
 
-test "a joined step that doesn't fit waits behind the others, who get the current that it can't use" {
-  programs = [joined(steps([(300, 10), (-900, 10)])), steps([(500, 30)]), steps([(400, 5)])]
-  _ = run(programs + [steps([(600, 5)])], 1000, Settings { patience: 1s })
-  expect trace_of(0) == ["ran 300 0s-10ms", "ran -900 35ms-45ms"]
-  expect whole_log()[2..] == [
-    "10ms 0 waiting 900",
-    "10ms 2 granted 900",
-    "30ms 3 granted 600",
-    "35ms 0 granted 900",
-  ]
+test "a group waits for its largest current, and then frees what the rest of it doesn't need" {
+  group = joined(steps([(0, 10), (-900, 10), (100, 10), (300, 10)]))
+  _ = run([steps([(500, 30)]), group, steps([(800, 5)]), steps([(700, 5)])], 1000, Settings {
+    patience: 1s,
+  })
+
+  expect trace_of(1)
+    == ["ran 0 30ms-40ms", "ran -900 40ms-50ms", "ran 100 50ms-60ms", "ran 300 60ms-70ms"]
+  expect whole_log()[3..] == ["30ms 1 granted 900", "50ms 3 granted 1000", "70ms 2 granted 800"]
 }
 
-test "a joined step that never fits is skipped, and the one after it asks as usual" {
-  programs = [joined(steps([(600, 10), (1001, 10), (600, 10)])), steps([(700, 30)])]
+test "a group that can never fit doesn't begin" {
+  programs = [joined(steps([(600, 10), (1001, 10)])), steps([(700, 30)])]
   _ = run(programs, 1000, Settings { patience: 20ms })
-  expect trace_of(0) == ["ran 600 0s-10ms", "skipped 0 30ms-30ms", "ran 600 40ms-50ms"]
+  expect trace_of(0)[0] == "skipped 0 20ms-20ms" and trace_of(1) == ["ran 700 0s-30ms"]
 }
 
-test "a joined step asks before a higher channel's pulse ends at the same instant" {
-  programs = [joined(steps([(300, 10), (900, 10)])), steps([(500, 10)])]
+test "a joined step's current counts from its group's start" {
+  programs = [joined(steps([(300, 10), (900, 10)])), steps([(500, 5)])]
   _ = run(programs, 1000, Settings { patience: 0s })
-  expect whole_log() == ["10ms 0 waiting 500", "10ms 0 granted 900"]
+  expect whole_log() == ["0s 1 waiting 900", "0s 1 skipped 900"]
   expect forecast.make(programs, 1000, Settings { patience: 0s }).no_waits_from == 1400
 }
 
@@ -233,6 +232,15 @@ type PlainChannel {
 
 fn PlainChannel.current(self) -> Int { @steps[@done].current }
 
+// The largest current, by size, of a step and the rest of its group.
+fn plain_need(steps: [Step], index: Int) -> Int {
+  var end = index + 1
+  while steps.get(end)?.joined == :yes { end += 1 }
+  steps[index..end].map(step => step.current.abs()).max() else panic("a group has a step")
+}
+
+fn PlainChannel.need(self) -> Int { plain_need(@steps, @done) }
+
 fn plain_layer_mv(from: F64, current: Int, micros: Int) -> F64 {
   left = (-F64(micros) / 100_000.0).exp()
   from * left + F64(current) / 10.0 * (1.0 - left)
@@ -276,7 +284,7 @@ fn PlainChannel.record(edit self, outcome: Str, drawn: Int) {
 type PlainRun { channels: List<PlainChannel>, log: List<Text> = [], peak: Int = 0 }
 
 fn PlainRun.total(self) -> Int {
-  @channels.sum(each => if each.state is :pulsing { each.current().abs() } else { 0 })
+  @channels.sum(each => if each.state is :pulsing { each.need() } else { 0 })
 }
 
 fn PlainRun.note(edit self, now: Int, channel: Int, step: Int, event: Str) {
@@ -315,23 +323,15 @@ fn plain_run(programs: Programs, limit: Int, settings: Settings) -> PlainRun {
         if length > 0 { current } else { 0 },
       )
 
-      // A joined step begins before the waiting requests are served, if the supply allows it.
-      var must_wait = false
+      // A joined step never waits, and begins before the waiting requests are served.
       if is_whole and programs[at].get(step)?.joined == :yes {
         plain.channels[at].asked_at = now
-        if plain.total() + plain.channels[at].current().abs() <= limit {
-          plain.channels[at].begin(now, settings.cutoff)
-        } else {
-          must_wait = true
-          line.push(at)
-          plain.channels[at].state = :waiting
-          plain.channels[at].due = now + settings.patience.micros()
-        }
+        plain.channels[at].begin(now, settings.cutoff)
       }
 
       var granted = List<Int>()
       for other in line {
-        if plain.total() + plain.channels[other].current().abs() <= limit {
+        if plain.total() + plain.channels[other].need() <= limit {
           plain.channels[other].begin(now, settings.cutoff)
           granted.push(other)
         }
@@ -339,7 +339,6 @@ fn plain_run(programs: Programs, limit: Int, settings: Settings) -> PlainRun {
 
       line.retain(other => not granted.has(other))
       if not is_whole { plain.note(now, at, step, "cut_off") }
-      if must_wait { plain.note(now, at, step + 1, "waiting") }
       for other in granted {
         plain.note(now, other, plain.channels[other].done + 1, "granted")
       }
@@ -348,7 +347,7 @@ fn plain_run(programs: Programs, limit: Int, settings: Settings) -> PlainRun {
       plain.channels[at].began_at = now
       plain.channels[at].record("skipped", 0)
       plain.note(now, at, step, "skipped")
-    } else if plain.total() + current.abs() <= limit {
+    } else if plain.total() + plain.channels[at].need() <= limit {
       plain.channels[at].asked_at = now
       plain.channels[at].begin(now, settings.cutoff)
     } else {
@@ -440,28 +439,34 @@ fn drawn_at(time: MonotonicTime) -> Int {
     .sum(row => row.reading.drawn.abs())
 }
 
+// What the traces and the programs say that the running steps had reserved at this time.
+fn reserved_at(time: MonotonicTime, programs: Programs) -> Int {
+  Recorder.rows
+    .filter(row => row.reading.start <= time < row.reading.end)
+    .sum(row => plain_need(programs[row.place.channel], row.place.number - 1))
+}
+
 test "by the traces alone, no supply or cell is overdriven, and nobody waits for spare current" (
   experiment: Experiment,
 ) {
-  settings = experiment.settings()
-  _ = run(experiment.programs(), 1000, settings)
+  (programs, settings) = (experiment.programs(), experiment.settings())
+  _ = run(programs, 1000, settings)
 
   expect Recorder.events.map(event => event.at).is_sorted()
   for row in Recorder.rows {
     reading = row.reading
-    expect drawn_at(reading.start) <= 1000
+    expect drawn_at(reading.start) <= reserved_at(reading.start, programs) <= 1000
     expect row.waited <= settings.patience
     if row.outcome is :skipped { expect row.waited == settings.patience }
     if settings.cutoff is some(mv) {
       expect max(reading.start_mv.abs(), reading.end_mv.abs()) <= F64(mv)
     }
 
-    // The current only falls when a pulse ends.
+    // The reserved current only falls when a pulse ends.
+    need = plain_need(programs[row.place.channel], row.place.number - 1)
     asked_at = reading.start - row.waited
     for time in Recorder.rows.map(other => other.reading.end) + [asked_at] {
-      if asked_at <= time < reading.start {
-        expect drawn_at(time) + row.place.requested.abs() > 1000
-      }
+      if asked_at <= time < reading.start { expect reserved_at(time, programs) + need > 1000 }
     }
   }
 }

@@ -12,14 +12,17 @@ pub type Current = Int where it > Int.min_value(), "is too large"
 // The size of a current. The supply delivers a pulse of either sign, so this is what it counts.
 pub type Microamps = Int where it >= 0, "can't be negative"
 
-// The right to run one pulse of this current on this channel.
+// What a step asks of the supply: the current that its pulse draws, and the amount to reserve.
+pub data Demand { current: Current, amount: Microamps } where current.abs() <= amount
+
+// The right to run one pulse of this demand's current on this channel.
 pub unique type Reservation {
   pub readonly channel: Channel,
-  pub readonly current: Current,
+  pub readonly demand: Demand,
 } must finish
 
 // A channel's place in the line for headroom.
-pub unique type Ticket { pub readonly channel: Channel, pub readonly current: Current } must finish
+pub unique type Ticket { pub readonly channel: Channel, pub readonly demand: Demand } must finish
 
 pub data Request { channel: Channel, amount: Microamps }
 
@@ -30,7 +33,7 @@ pub const granted = tasks.Notify.new()
 pub shared port Supply = Ledger {
   try_reserve,
   release,
-  try_exchange,
+  exchange,
   join_line,
   is_waiting,
   leave_line,
@@ -38,21 +41,21 @@ pub shared port Supply = Ledger {
   reserved_by,
 }
 
-// Each reservation or ticket so far was for the channel and the current that were asked for. The
+// Each reservation or ticket so far was for the channel and the demand that were asked for. The
 // Ledger's methods prove this, but a port doesn't pass their claims on to its callers.
 pub spec fn answered_as_asked() -> Bool {
-  (every Supply.try_reserve(channel, current) returned answer {
-    if answer is some(given) { given.channel == channel and given.current == current }
+  (every Supply.try_reserve(channel, demand) returned answer {
+    if answer is some(given) { given.channel == channel and given.demand == demand }
   })
-    and (every Supply.try_exchange(_, channel, current) returned answer {
-      if answer is some(given) { given.channel == channel and given.current == current }
+    and (every Supply.exchange(_, channel, demand) returned given {
+      given.channel == channel and given.demand == demand
     })
-    and (every Supply.join_line(channel, current) returned ticket {
-      ticket.channel == channel and ticket.current == current
+    and (every Supply.join_line(channel, demand) returned ticket {
+      ticket.channel == channel and ticket.demand == demand
     })
     and every Supply.leave_line(ticket) returned answer {
       if answer is some(given) {
-        given.channel == ticket.channel and given.current == ticket.current
+        given.channel == ticket.channel and given.demand == ticket.demand
       }
     }
 }
@@ -87,13 +90,6 @@ spec fn left_waiting(line: [Request], spare: Int) -> [Request] {
 
 spec fn asked(line: [Request]) -> Int { line.sum(request => request.amount) }
 
-proof fn all_wait_if_none_fits(line: [Request], spare: Int) {
-  require every request in line { request.amount > spare }
-  claim left_waiting(line, spare) == line
-
-  if line.size > 0 { all_wait_if_none_fits(line[..line.size - 1], spare) }
-}
-
 fn fits(amount: Microamps, total: Microamps, limit: Microamps) -> Bool { amount <= limit - total }
 
 pub fn Ledger.new(limit: Microamps) -> Ledger {
@@ -106,43 +102,43 @@ pub fn Ledger.reserved(self) -> Microamps { @total }
 
 pub fn Ledger.reserved_by(self, channel: Channel) -> Microamps { @held[channel] }
 
-pub fn Ledger.try_reserve(edit self, channel: Channel, current: Current) -> Reservation? {
-  claim (result is not none) == (old @total + current.abs() <= @limit)
+pub fn Ledger.try_reserve(edit self, channel: Channel, demand: Demand) -> Reservation? {
+  claim (result is not none) == (old @total + demand.amount <= @limit)
   claim if result is some(reservation) {
     reservation.channel == channel
-      and reservation.current == current
-      and @held[channel] == old @held[channel] + current.abs()
-      and @total == old @total + current.abs()
+      and reservation.demand == demand
+      and @held[channel] == old @held[channel] + demand.amount
+      and @total == old @total + demand.amount
   } else {
     identical(self, old self)
   }
 
-  amount = current.abs()
+  amount = demand.amount
   if not fits(amount, @total, @limit) { return none }
   @held[channel] += amount
   @total += amount
-  Reservation { channel, current }
+  Reservation { channel, demand }
 }
 
 // Frees the reserved current, and hands it to the waiting requests that now fit, oldest first. If
 // they had to wake up and ask again, a channel with back-to-back pulses could always beat them to
 // it.
 pub fn Ledger.release(edit self, take reservation: Reservation) {
-  require reservation.current.abs() <= @held[reservation.channel]
+  require reservation.demand.amount <= @held[reservation.channel]
 
   // Only this reservation leaves the books. Each request is either granted or still in line.
   claim every each: Channel {
     @held[each] + asked_by(@line, each)
       == old @held[each]
         + asked_by(old @line, each)
-        - if each == old reservation.channel { (old reservation.current).abs() } else { 0 }
+        - if each == old reservation.channel { old reservation.demand.amount } else { 0 }
   }
 
   claim every request in @line { (old @line).has(request) }
-  claim @line == left_waiting(old @line, @limit - old @total + (old reservation.current).abs())
+  claim @line == left_waiting(old @line, @limit - old @total + old reservation.demand.amount)
 
-  Reservation { channel, current } = take reservation
-  @free(channel, current.abs())
+  Reservation { channel, demand } = take reservation
+  @free(channel, demand.amount)
 }
 
 fn Ledger.free(edit self, channel: Channel, amount: Microamps) {
@@ -177,51 +173,30 @@ fn Ledger.free(edit self, channel: Channel, amount: Microamps) {
   }
 }
 
-// Releases a reservation and asks for its channel's next one, ahead of the waiting requests. They
-// get whatever current is left, which is all of it if the request is refused.
-pub fn Ledger.try_exchange(
+// Turns a reservation into its channel's next one, which can't be larger and so can't be refused.
+// The waiting requests get the difference.
+pub fn Ledger.exchange(
   edit self,
   take spent: Reservation,
   channel: Channel,
-  current: Current,
-) -> Reservation? {
-  require spent.channel == channel and spent.current.abs() <= @held[channel]
+  demand: Demand,
+) -> Reservation {
+  require spent.channel == channel and demand.amount <= spent.demand.amount <= @held[channel]
+  claim result.channel == channel and result.demand == demand
 
-  // Whoever is waiting, it succeeds exactly when it fits. So one that's no larger always does.
-  claim (result is not none) == (old @total - (old spent.current).abs() + current.abs() <= @limit)
-  claim if current.abs() <= (old spent.current).abs() { result is not none }
-  claim if result is some(reservation) {
-    reservation.channel == channel and reservation.current == current
-  }
-
-  // Only the two reservations change hands, and the oldest requests that fit get what's left.
-  spec change = (if result is none { 0 } else { current.abs() }) - (old spent.current).abs()
+  // Only the difference leaves the books, and the oldest requests that fit get it.
+  spec freed = old spent.demand.amount - demand.amount
   claim every each: Channel {
     @held[each] + asked_by(@line, each)
-      == old @held[each] + asked_by(old @line, each) + if each == channel { change } else { 0 }
+      == old @held[each] + asked_by(old @line, each) - if each == channel { freed } else { 0 }
   }
 
   claim every request in @line { (old @line).has(request) }
-  claim @line == left_waiting(old @line, @limit - old @total - change)
+  claim @line == left_waiting(old @line, @limit - old @total + freed)
 
-  freed = spent.current.abs()
+  @free(channel, spent.demand.amount - demand.amount)
   Reservation { .. } = take spent
-  amount = current.abs()
-  if not fits(amount, @total - freed, @limit) {
-    @free(channel, freed)
-    return none
-  }
-
-  // What both pulses need stays on the books, so only the difference changes hands.
-  if amount < freed {
-    @free(channel, freed - amount)
-  } else {
-    @held[channel] += amount - freed
-    @total += amount - freed
-    proof all_wait_if_none_fits(@line, @limit - @total)
-  }
-
-  Reservation { channel, current }
+  Reservation { channel, demand }
 }
 
 pub fn Ledger.is_waiting(self, channel: Channel) -> Bool {
@@ -231,29 +206,29 @@ pub fn Ledger.is_waiting(self, channel: Channel) -> Bool {
 }
 
 // Puts a request that was just refused at the end of the line.
-pub fn Ledger.join_line(edit self, channel: Channel, current: Current) -> Ticket {
-  require not fits(current.abs(), @total, @limit), not @is_waiting(channel)
-  claim result.channel == channel and result.current == current
-  claim @line == old @line + [Request { channel, amount: current.abs() }]
+pub fn Ledger.join_line(edit self, channel: Channel, demand: Demand) -> Ticket {
+  require not fits(demand.amount, @total, @limit), not @is_waiting(channel)
+  claim result.channel == channel and result.demand == demand
+  claim @line == old @line + [Request { channel, amount: demand.amount }]
   claim @held == old @held
 
-  @line.push(Request { channel, amount: current.abs() })
-  Ticket { channel, current }
+  @line.push(Request { channel, amount: demand.amount })
+  Ticket { channel, demand }
 }
 
 // Returns the reservation if the request has been granted, and otherwise withdraws the request.
 pub fn Ledger.leave_line(edit self, take ticket: Ticket) -> Reservation? {
-  require @is_waiting(ticket.channel) or ticket.current.abs() <= @held[ticket.channel]
+  require @is_waiting(ticket.channel) or ticket.demand.amount <= @held[ticket.channel]
   claim (result is none) == (old self).is_waiting(old ticket.channel)
   claim if result is some(reservation) {
-    reservation.channel == old ticket.channel and reservation.current == old ticket.current
+    reservation.channel == old ticket.channel and reservation.demand == old ticket.demand
   }
 
   claim @line == (old @line).filter(request => request.channel != old ticket.channel)
   claim @held == old @held
 
-  Ticket { channel, current } = take ticket
+  Ticket { channel, demand } = take ticket
   was_granted = not @is_waiting(channel)
   @line.retain(request => request.channel != channel)
-  if was_granted { Reservation { channel, current } } else { none }
+  if was_granted { Reservation { channel, demand } } else { none }
 }

@@ -1,9 +1,11 @@
+fn exactly(current: Current) -> Demand { Demand { current, amount: current.abs() } }
+
 fn Ledger.reserve(edit self, channel: Channel, current: Current) -> Reservation {
-  @try_reserve(channel, current) else panic("the test expected this to fit")
+  @try_reserve(channel, exactly(current)) else panic("the test expected this to fit")
 }
 
 fn Ledger.would_grant(edit self, current: Current) -> Bool {
-  reservation = @try_reserve(7, current) else return false
+  reservation = @try_reserve(7, exactly(current)) else return false
   @release(take reservation)
   true
 }
@@ -45,9 +47,9 @@ fn Ledger.was_granted(edit self, take ticket: Ticket) -> Bool {
 test "released current goes to the oldest requests that fit, before anyone can ask again" {
   var ledger = Ledger.new(1000)
   first = ledger.reserve(0, 1000)
-  oldest = ledger.join_line(3, 700)
-  too_large = ledger.join_line(1, -700)
-  small = ledger.join_line(2, 300)
+  oldest = ledger.join_line(3, exactly(700))
+  too_large = ledger.join_line(1, exactly(-700))
+  small = ledger.join_line(2, exactly(300))
 
   ledger.release(take first)
   expect ledger.held == [0, 0, 300, 700, 0, 0, 0, 0]
@@ -62,7 +64,7 @@ test "released current goes to the oldest requests that fit, before anyone can a
 test "a request that fits doesn't wait behind one that doesn't" {
   var ledger = Ledger.new(1000)
   first = ledger.reserve(0, 600)
-  large = ledger.join_line(1, 900)
+  large = ledger.join_line(1, exactly(900))
   expect ledger.would_grant(400)
 
   expect not ledger.was_granted(take large)
@@ -73,25 +75,22 @@ test "a request that fits doesn't wait behind one that doesn't" {
 test "an exchange comes before the line, which gets what's left" {
   // Channel 3 holds 100 µA throughout, and channels 1 and 2 wait for 700 µA and 400 µA.
   (next, held) = each(
-    (-600, [600, 0, 0, 100]),
-    (900, [900, 0, 0, 100]),
-    (500, [500, 0, 400, 100]),
-    (-200, [200, 700, 0, 100]),
-    (0, [0, 700, 0, 100]),
-    (-901, [0, 700, 0, 100]),
-    (Int.max_value(), [0, 700, 0, 100]),
+    (exactly(-600), [600, 0, 0, 100]),
+    (Demand { current: 0, amount: 600 }, [600, 0, 0, 100]),
+    (exactly(500), [500, 0, 400, 100]),
+    (exactly(-200), [200, 700, 0, 100]),
+    (exactly(0), [0, 700, 0, 100]),
   )
   var ledger = Ledger.new(1000)
   first = ledger.reserve(0, 600)
   other = ledger.reserve(3, 100)
-  older = ledger.join_line(1, 700)
-  newer = ledger.join_line(2, 400)
+  older = ledger.join_line(1, exactly(700))
+  newer = ledger.join_line(2, exactly(400))
 
-  second = ledger.try_exchange(take first, 0, next)
+  second = ledger.exchange(take first, 0, next)
   expect ledger.held[..4] == held
-  expect (second is not none) == (next.abs() <= 900)
 
-  if take second is some(reservation) { ledger.release(take reservation) }
+  ledger.release(take second)
   ledger.release(take other)
   _ = ledger.was_granted(take older)
   _ = ledger.was_granted(take newer)

@@ -703,3 +703,54 @@ test "a cutoff frees all that its group held" with scenarios {
     ]
   })
 }
+
+test "a pair's second half is skipped with its first" with scenarios {
+  with_tool(() => {
+    write_program("a.csv", "700,60")
+    write_marked_program("b.csv", "600,20, -600,20,yes 200,5,no")
+    result = run_command("--rehearse --limit 1000 --patience 50ms --out out a.csv b.csv")
+    expect result.exit_code == 0 and result.stderr == ""
+    expect result.stdout.lines() == [
+      "channel 1: 1 ran, 0 skipped, finished",
+      "channel 2: 1 ran, 2 skipped, finished",
+      "channel 1: ended 60.000 ms, waited 0.000 ms, charge 42000 nC, planned 42000 nC",
+      "channel 2: ended 55.000 ms, waited 50.000 ms, charge 1000 nC, planned 1000 nC",
+      "supply: peak 900 uA, no waits from 1300 uA",
+    ]
+
+    expect read_file("out/log.csv") == """
+      time_ms,channel,step,event,requested_ua,waited_ms,supply_reserved_ua
+      0.000,2,1,waiting,600,0.000,700
+      50.000,2,1,skipped,600,50.000,700
+      50.000,2,2,skipped,-600,0.000,700
+
+      """
+    expect columns("out/channel-2.csv", [0, 1, 2, 3, 4, 5, 6]) == [
+      "1 skipped 600 0 50.000 50.000 50.000",
+      "2 skipped -600 0 0.000 50.000 50.000",
+      "3 ran 200 200 0.000 50.000 55.000",
+    ]
+  })
+}
+
+test "a real run keeps one group whole, and skips another whole" with scenarios {
+  with_tool(() => {
+    write_marked_program("a.csv", "600,400, 0,200,yes -600,400,yes")
+    write_program("b.csv", "0,200 700,1800")
+    write_marked_program("c.csv", "100,50, -1100,50,yes 100,50,")
+    result = run_command("--limit 1000 --patience 1200ms --out out a.csv b.csv c.csv")
+    expect result.exit_code == 0 and result.stderr == ""
+    expect result.stdout.lines() == [
+      "channel 1: 3 ran, 0 skipped, finished",
+      "channel 2: 2 ran, 0 skipped, finished",
+      "channel 3: 1 ran, 2 skipped, finished",
+    ]
+
+    expect log_events()[1..] == [
+      "2 2 waiting 700 600",
+      "2 2 granted 700 700",
+      "3 1 skipped 100 700",
+      "3 2 skipped -1100 700",
+    ]
+  })
+}

@@ -442,6 +442,23 @@ test "in any order of tasks, a step that's joined to a pulse runs, and never wai
   }
 }
 
+test "in any order of tasks, a group runs whole or is skipped whole" (
+  plans: [Plan; 8],
+  patience_ticks: PatienceTicks,
+) {
+  programs = programs_from(plans)
+  patience = 1ms * patience_ticks * tick_ms
+  _ = simulate(only: [], () => run_all(programs, Settings { patience }))
+
+  for channel, program in programs {
+    outcomes = Recorder.rows.filter(row => row.place.channel == channel).map(row => row.outcome)
+    expect outcomes.size == program.size
+    for index in 1..program.size {
+      if program[index].joined == :yes { expect outcomes[index] == outcomes[index - 1] }
+    }
+  }
+}
+
 test "in any order of tasks, no other channel takes spare current just before a joined step" {
   // The others ask as the first pulse ends, for current that isn't drawn until the joined step
   // begins.

@@ -489,3 +489,21 @@ test "by the traces alone, no pulse is parted from its joined step" (experiment:
     }
   }
 }
+
+// Each pair adds up to no charge, and has a rest between its halves.
+fn balanced(program: [Step]) -> List<Step> {
+  program.flat_map(step => {
+    [Step { ..step, joined: none }]
+      + joined(steps([(0, 10), (-step.current / 2, step.duration_ms * 2)]))
+  })
+}
+
+test "balanced groups leave no charge on a cell that isn't cut off, whatever is skipped" (
+  experiment: Experiment,
+) {
+  programs = experiment.programs().map(program => balanced(program))
+  predicted = forecast.make(programs, 1000, experiment.settings())
+  for channel, summary in predicted.summaries {
+    if summary.ending is not :cut_off { expect predicted.totals[channel].picocoulombs == 0 }
+  }
+}

@@ -12,8 +12,8 @@
 4. A request succeeds exactly when the reserved total plus the request fits within the limit. So no
    channel is kept waiting for current that the supply can spare.
 5. A release never takes the total below zero.
-6. A pulse is skipped only once its channel's patience has run out, and every wait and skip is
-   logged.
+6. A step is skipped only once patience has run out for it or its group's first step, and every wait
+   and skip is logged.
 7. Rehearsing the same programs with the same options always gives the same report and files, byte
    for byte.
 8. Rehearsed at the `no waits from` limit, no step waits. At 1 µA less, some step does, unless the
@@ -24,17 +24,20 @@
 11. Programs with no joined step run and rehearse just as they would if there were no such column.
 12. Each line after a program's header is blank or gives exactly one step, or the program is
     refused.
+13. In real runs and rehearsals, a group runs whole or is skipped whole, unless its channel ends
+    early.
 
 ## Other rules
 - A step reserves the largest current of itself and the rest of its group, by size, whatever its
   sign. Opposite pulses don't cancel.
 - Released current goes to the oldest waiting requests that fit, before any channel can ask again.
-- A step is joined only to a pulse or a rest that ran to its end. On a first step or after a skip,
-  the mark means nothing. After a cutoff, a stop or a failed write, the joined step doesn't run.
+- After a cutoff, a stop or a failed write, the rest of a group gets no rows.
+- In a real run, the other channels go on while a long group's skips are written, so their rows may
+  come between those in the log.
 - The earlier pulse's row is written before its joined step begins, so in a real run the cell is off
   for as long as that takes.
 - Small pulses may pass a large one that's waiting, even until it's skipped.
-- All channels have the same patience, and it starts again for each pulse.
+- All channels have the same patience, and it starts again for each step that asks.
 - A pulse or a group that needs more than the whole supply waits and is skipped like any other.
 - A skipped pulse's duration isn't waited out: the next step begins at once. Its trace row starts
   and ends at the time when the channel gave up.
@@ -68,7 +71,8 @@
   reserves still counts towards `peak` and `no waits from`.
 - Things at one instant happen one at a time. The next is of the first of these kinds that's due, on
   the lowest channel: a pulse ends and its current goes to its joined step and then to the oldest
-  waiting requests that fit, a wait runs out of patience, a channel asks for its next step.
+  waiting requests that fit, a wait runs out of patience and its whole group is skipped, a channel
+  asks for its next step.
 - The log is in that order. The grants that a pulse's end allows come straight after it, oldest
   first, and each of their rows has the total with all of them reserved.
 - A time or a figure that's too large is refused before anything is written.

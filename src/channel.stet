@@ -68,23 +68,29 @@ fn wait_in_line(take ticket: Ticket, place: Place, patience: Duration) -> (Reser
 // This lets a stop arrive too, during a long series of skips with no patience.
 fn let_others_run() { _ = tasks.may_wait() }
 
-fn release(take kept: Spent?) {
-  if take kept is some(spent) { spent.release() }
+// How a step begins. A joined step follows the one before it, and any other asks for current.
+type Start = asking | holding(Spent) | skipping
+
+fn release(take start: Start) {
+  if take start is :holding(spent) { spent.release() }
 }
 
-// A joined step already holds all that it needs, so it doesn't wait or let other channels go first.
-fn get_headroom(place: Place, patience: Duration, take kept: Spent?) -> (Reservation?, Duration) {
-  if kept is none { let_others_run() }
+// A step that holds its current doesn't let other channels go first. One that's skipped with its
+// group does, or a long group would hold up their pulses.
+fn get_headroom(place: Place, patience: Duration, take start: Start) -> (Reservation?, Duration) {
+  if start is not :holding(_) { let_others_run() }
   if is_stopping() {
-    release(take kept)
+    release(take start)
     return (none, 0s)
   }
 
-  if take kept is some(spent) { return (spent.exchange(place.channel, place.demand), 0s) }
-
-  match ask(place) {
-    :granted(reservation) => (reservation, 0s)
-    :in_line(ticket) => wait_in_line(take ticket, place, patience)
+  match take start {
+    :holding(spent) => (spent.exchange(place.channel, place.demand), 0s)
+    :skipping => (none, 0s)
+    :asking => match ask(place) {
+      :granted(reservation) => (reservation, 0s)
+      :in_line(ticket) => wait_in_line(take ticket, place, patience)
+    }
   }
 }
 
@@ -133,13 +139,13 @@ spec fn was_logged(kind: EventKind, waited: Duration) -> Bool {
   any Recorder.log(event) returned _ { event.kind == kind and event.waited == waited }
 }
 
-// `kept` comes with any current that was kept for this step, and leaves with any for the next.
+// `start` comes with how this step begins, and leaves with how the next one does.
 fn run_step(
   place: Place,
   duration: Duration,
   settings: Settings,
   is_next_joined: Bool,
-  edit kept: Spent?,
+  edit start: Start,
 ) -> Outcome {
   proved require duration > 0s
 
@@ -158,21 +164,38 @@ fn run_step(
 
   // A step that had current kept for it asks in exchange, before it waits or frees any current.
   claim before Supply.exchange(_, _, _) {
-    old kept is not none
+    old start is :holding(_)
       and not (let_others_run called or Timer.sleep called or Supply.release called)
       and not (Supply.try_reserve called or Supply.exchange called)
   }
 
-  claim if old kept is not none { Supply.exchange called or is_stopping returned true }
+  claim if old start is :holding(_) { Supply.exchange called or is_stopping returned true }
   claim before Supply.try_reserve(_, _) { not Supply.exchange called }
 
   // Once a group has begun, none of its steps waits or is skipped, unless the run is being stopped.
-  claim if old kept is not none { Supply.join_line never called }
-  claim if succeeds and result is :skipped { old kept is none or is_stopping returned true }
+  claim if old start is :holding(_) { Supply.join_line never called }
+  claim if succeeds and result is :skipped {
+    old start is not :holding(_) or is_stopping returned true
+  }
 
   // Current is kept just when the pulse ran and the next step is joined, and none of it is freed.
-  claim if succeeds { (kept is not none) == (result is :ran and is_next_joined) }
-  claim if kept is not none { Supply.release never called }
+  claim if succeeds {
+    (start is :holding(_)) == (result is :ran and is_next_joined)
+  }
+
+  claim if start is :holding(_) { Supply.release never called }
+
+  // A skip takes the next step with it just when that's joined. Then it neither asks nor waits.
+  claim if succeeds {
+    (start is :skipping) == (result is :skipped and is_next_joined)
+  }
+
+  claim if old start is :skipping {
+    Supply.try_reserve never called and Cells.switch_on never called
+  }
+
+  claim if succeeds and old start is :skipping { result is :skipped | :stopped }
+  claim before Recorder.trace(row) { old start is :asking or row.waited == 0s }
 
   // It joins the line at most once, and only after a refusal, as holders.stet assumes.
   claim before Supply.join_line(_, _) {
@@ -201,9 +224,9 @@ fn run_step(
     if row.outcome is :ran and settings.cutoff is some(mv) { row.reading.end_mv.abs() <= F64(mv) }
   }
 
-  // Unless the run is being stopped, a step is skipped only after it has waited in line.
+  // Unless the run is being stopped, a step is skipped only with its group, or after it has waited.
   claim if succeeds and result is :skipped {
-    is_stopping returned true or Supply.leave_line returned none
+    is_stopping returned true or old start is :skipping or Supply.leave_line returned none
   }
 
   // Unless the run is being stopped, a step that's given current isn't skipped, however late the
@@ -247,7 +270,7 @@ fn run_step(
 
   claim if succeeds { Recorder.log never failed and Recorder.trace never failed }
 
-  (headroom, waited) = get_headroom(place, settings.patience, kept.take())
+  (headroom, waited) = get_headroom(place, settings.patience, replace(edit start, :asking))
   (outcome, reading, keeping) = match take headroom {
     some(reservation) => deliver(take reservation, duration, settings.cutoff, is_next_joined)
     none => (
@@ -257,7 +280,12 @@ fn run_step(
     )
   }
 
-  none = replace(edit kept, take keeping) else panic("this step has taken what was kept for it")
+  next: Start = match take keeping {
+    some(spent) => :holding(take spent)
+    none => if outcome is :skipped and is_next_joined { :skipping } else { :asking }
+  }
+
+  :asking = replace(edit start, take next) else panic("this step has taken its own start")
 
   match outcome {
     :ran => {}
@@ -286,11 +314,13 @@ pub fn run(channel: Channel, steps: [Step], settings: Settings) -> Summary {
 
   claim if result.ending is :finished { run_step.calls.size == steps.size }
 
-  // A step has current kept for it exactly when it's joined and the step before it ran.
-  claim before run_step(_, _, _, _, kept) {
+  // A joined step holds its current if the step before it ran, and is skipped if that was. The
+  // others ask.
+  claim before run_step(_, _, _, _, start) {
     done = run_step.calls.size
     done < steps.size
-      and (kept is not none) == (steps[done].joined == :yes and last run_step returned :ran)
+      and (start is :holding(_)) == (steps[done].joined == :yes and last run_step returned :ran)
+      and (start is :skipping) == (steps[done].joined == :yes and last run_step returned :skipped)
   }
 
   // No step follows a cutoff, a stop or a failed write, and the summary says which it was.
@@ -305,12 +335,12 @@ pub fn run(channel: Channel, steps: [Step], settings: Settings) -> Summary {
   claim result.skipped == run_step.calls.count(call => call.result is some(:skipped))
 
   amounts = program.amounts_to_reserve(steps)
-  var summary = Summary {}, kept: Spent? = none
+  var summary = Summary {}, start: Start = :asking
   for index, step in steps {
     demand = Demand { current: step.current, amount: amounts[index] }
     place = Place { channel, number: index + 1, demand }
     is_next_joined = steps.get(index + 1) is some(next) and next.is_joined()
-    outcome = run_step(place, step.duration(), settings, is_next_joined, edit kept) catch e {
+    outcome = run_step(place, step.duration(), settings, is_next_joined, edit start) catch e {
       summary.ending = :write_failed("{e}")
       break
     }
@@ -325,7 +355,7 @@ pub fn run(channel: Channel, steps: [Step], settings: Settings) -> Summary {
     if outcome is :cut_off | :stopped { break }
   }
 
-  release(take kept)  // A failed write can leave current that was kept for the next step.
+  release(take start)  // A failed write can leave current that was kept for the next step.
   summary
 }
 

@@ -131,10 +131,26 @@ test "a group's first step waits for all that the group needs, and each pulse dr
   expect Recorder.rows.all(row => row.reading.drawn == row.place.demand.current)
 }
 
-test "a group that can never fit doesn't begin" {
-  program = joined(steps([(600, 10), (limit + 1, 10)]))
+test "a group that can never fit is skipped whole, and the step after it asks as usual" {
+  program = joined(steps([(600, 10), (limit + 1, 10), (0, 10)])) + steps([(600, 10)])
   _ = run_exactly([program, steps([(0, 5), (700, 30)])], 20ms)
-  expect trace_of(0)[0] == "skipped 20-20" and trace_of(1) == ["ran 0-5", "ran 5-35"]
+  expect trace_of(0) == List<Text>.filled(3, "skipped 20-20") + ["ran 35-45"]
+  expect log_of(0)
+    == ["waiting 0"] + List<Text>.filled(3, "skipped 20") + ["waiting 20", "granted 35"]
+}
+
+test "a stop ends a group that's being skipped" {
+  place = Place { channel: 0, number: 2, demand: exactly(-600) }
+  var start = Start.skipping
+  outcome = tasks.limit_waits(1s, () => {
+    _ = Timer.sleep(1h)  // The stop comes here.
+    run_step(place, 10ms, Settings { patience: 1s }, true, edit start) catch _ {
+      panic("the write should work")
+    }
+  })
+
+  expect outcome is :stopped and start is :asking
+  release(take start)
 }
 
 test "a joined step can be cut off, and then the next doesn't ask" {
@@ -161,7 +177,8 @@ test "a stop between a pulse and its joined step frees the current, and the step
     (_, spent) =
       pulse.spend(Supply.try_reserve(0, exactly(600)) else panic("the supply is idle"), 10ms)
     _ = Timer.sleep(1h)  // The stop comes here.
-    (none, _) = get_headroom(place, 1s, take spent) else panic("the step shouldn't get current")
+    (none, _) =
+      get_headroom(place, 1s, :holding(take spent)) else panic("the step shouldn't get current")
   })
 
   expect Supply.exchange never called
@@ -272,6 +289,9 @@ fn expect_full_record(channel: Channel, program: [Step], patience: Duration, sum
       expect row.reading.drawn == step.current
       expect row.reading.end - row.reading.start >= 1ms * step.duration_ms
       expect kinds == [:waiting, :granted] or (kinds.is_empty() and row.waited == 0s)
+    } else if index > 0 and step.joined == :yes {
+      expect row.outcome is :skipped and row.reading.drawn == 0 and row.waited == 0s
+      expect kinds == [:skipped] and events[0].waited == 0s and rows[index - 1].outcome is :skipped
     } else {
       expect row.outcome is :skipped and row.reading.drawn == 0 and row.waited >= patience
       expect kinds == [:waiting, :skipped]
@@ -515,7 +535,17 @@ test "a run that's stopped at any time leaves nothing reserved, and skips nothin
   }))
 
   expect_nothing_left()
-  expect Recorder.rows.all(row => row.outcome is not :skipped or row.waited >= 50ms)
+  for row in Recorder.rows.filter(row => row.outcome is :skipped) {
+    is_joined = programs[row.place.channel][row.place.number - 1].joined == :yes
+    number = if is_joined { 1 } else { row.place.number }
+    expect Recorder.rows.any(first => {
+      first.place.channel == row.place.channel
+        and first.place.number == number
+        and first.outcome is :skipped
+        and first.waited >= 50ms
+    })
+  }
+
   for channel, summary in summaries {
     if summary.ending is :stopped {
       expect trace_of(channel).last() is some(last) and last.starts_with("stopped")

@@ -519,7 +519,7 @@ test "any number of steps can be joined, even until another channel skips" with 
   })
 }
 
-test "the mark means nothing on a first step or after a skip" with scenarios {
+test "the mark means nothing on a first step, whose skip takes its group with it" with scenarios {
   with_tool(() => {
     write_program("a.csv", "800,100")
     write_marked_program("b.csv", "500,20,yes -500,20,yes 500,20,yes")
@@ -528,11 +528,11 @@ test "the mark means nothing on a first step or after a skip" with scenarios {
     expect result.exit_code == 0 and result.stderr == ""
     expect result.stdout.lines() == [
       "channel 1: 1 ran, 0 skipped, finished",
-      "channel 2: 2 ran, 1 skipped, finished",
-      "channel 3: 1 ran, 1 skipped, finished",
+      "channel 2: 0 ran, 3 skipped, finished",
+      "channel 3: 2 ran, 0 skipped, finished",
       "channel 1: ended 100.000 ms, waited 0.000 ms, charge 80000 nC, planned 80000 nC",
-      "channel 2: ended 140.000 ms, waited 100.000 ms, charge 0 nC, planned 10000 nC",
-      "channel 3: ended 130.000 ms, waited 60.000 ms, charge 0 nC, planned 6000 nC",
+      "channel 2: ended 60.000 ms, waited 60.000 ms, charge 0 nC, planned 10000 nC",
+      "channel 3: ended 110.000 ms, waited 30.000 ms, charge 6000 nC, planned 6000 nC",
       "supply: peak 800 uA, no waits from 1400 uA",
     ]
   })

@@ -20,12 +20,15 @@ type Stage =
   | pulsing(Reservation, TraceRow)  // The row's reading is of the pulse's first instant.
   | waiting(Ticket, since: MonotonicTime)
   | asking
+  | skipping  // Its group's first step has just been skipped.
 
 type Turn { place: Place, due: MonotonicTime, stage: Stage }
 
 // At one instant, pulses end, then waits run out, then channels ask, each from the lowest channel.
+// Nothing comes between the skips of one group.
 fn Turn.order(self) -> (MonotonicTime, Int, Channel) {
   kind = match @stage {
+    :skipping => 0
     :pulsing(_, _) => 1
     :waiting(_, _) => 2
     :asking => 3
@@ -50,6 +53,7 @@ fn Bench.is_granted(self, turn: Turn) -> Bool {
 
 spec fn comes_before(a: Turn, b: Turn) -> Bool {
   if a.due != b.due { return a.due < b.due }
+  if (a.stage is :skipping) != (b.stage is :skipping) { return a.stage is :skipping }
   if (a.stage is :pulsing(_, _)) != (b.stage is :pulsing(_, _)) { return a.stage is :pulsing(_, _) }
   if (a.stage is :asking) != (b.stage is :asking) { return b.stage is :asking }
   a.place.channel < b.place.channel
@@ -119,6 +123,7 @@ fn Bench.record(edit self, row: TraceRow) {
 fn Bench.end_step(edit self, row: TraceRow) -> Turn? {
   @record(row)
   if row.outcome is :cut_off | :stopped { return none }
+  if @joined_to(row, :skipped) is some(place) { return Turn { place, due: @now, stage: :skipping } }
   @step_after(row.place.channel, row.place.number)
 }
 
@@ -147,10 +152,10 @@ fn Bench.switch_off(edit self, channel: Channel, begun: TraceRow) -> TraceRow {
   TraceRow { ..begun, reading: Reading { ..begun.reading, end: @now, end_mv } }
 }
 
-// Returns the step that's joined to this one, if there is one and this one ran to its end.
-fn Bench.joined_to(self, row: TraceRow) -> Place? {
+// Returns the step that's joined to this one, if there is one and this one had that outcome.
+fn Bench.joined_to(self, row: TraceRow, outcome: Outcome) -> Place? {
   step = try @programs[row.place.channel].get(row.place.number)
-  if row.outcome is not :ran or not step.is_joined() { return none }
+  if row.outcome != outcome or not step.is_joined() { return none }
   @place_after(row.place.channel, row.place.number)
 }
 
@@ -173,7 +178,7 @@ fn Bench.end_pulse(edit self, take spent: Reservation, begun: TraceRow) -> Turn?
   claim if succeeds and is_joined { result is some(next) and next.stage is :pulsing(_, _) }
 
   row = @switch_off(spent.channel, begun)
-  next = @joined_to(row) else {
+  next = @joined_to(row, :ran) else {
     @ledger.release(take spent)
     return @end_step(row)
   }
@@ -220,10 +225,18 @@ fn Bench.end_wait(edit self, take ticket: Ticket, place: Place, waited: Duration
   @begin_pulse(take reservation, place, waited)
 }
 
-// A pulse that isn't cut off lasts exactly its duration, and a skip comes exactly at the patience.
+// A pulse that isn't cut off lasts exactly its duration. A group's first step is skipped exactly at
+// the patience, and its others with no wait.
 spec fn is_exact(row: TraceRow, programs: [List<Step>], settings: Settings) -> Bool {
-  if row.outcome is :skipped { return row.waited == settings.patience }
+  if row.outcome is :skipped {
+    return row.waited == if is_in_mid_group(row.place, programs) { 0s } else { settings.patience }
+  }
+
   row.outcome is not :ran or row.reading.end - row.reading.start == duration_of(row.place, programs)
+}
+
+spec fn is_in_mid_group(place: Place, programs: [List<Step>]) -> Bool {
+  place.number > 1 and programs.get(place.channel)?.get(place.number - 1)?.joined == :yes
 }
 
 spec fn duration_of(place: Place, programs: [List<Step>]) -> Duration? {
@@ -232,16 +245,18 @@ spec fn duration_of(place: Place, programs: [List<Step>]) -> Duration? {
   step.duration()
 }
 
-// The turn is due when its step should end.
+// The turn is due when its step should end, and only a group's first step asks or waits.
 spec fn is_on_time(turn: Turn, programs: [List<Step>], settings: Settings) -> Bool {
   match turn.stage {
     :pulsing(_, row) => row.outcome is :cut_off
       or (row.outcome is :ran
         and duration_of(row.place, programs) is some(duration)
         and turn.due == row.reading.start + duration)
-    :waiting(ticket, since) =>
-      ticket.channel == turn.place.channel and turn.due == since + settings.patience
-    :asking => true
+    :waiting(ticket, since) => ticket.channel == turn.place.channel
+      and turn.due == since + settings.patience
+      and not is_in_mid_group(turn.place, programs)
+    :asking => not is_in_mid_group(turn.place, programs)
+    :skipping => is_in_mid_group(turn.place, programs)
   }
 }
 
@@ -266,6 +281,7 @@ fn Bench.take_turn(edit self, take turn: Turn) -> Turn? {
     :pulsing(reservation, begun) => @end_pulse(take reservation, begun)
     :waiting(ticket, since) => @end_wait(take ticket, place, @now - since)
     :asking => @ask(place)
+    :skipping => @end_step(@row_now(place, :skipped, 0s))
   }
 }
 
@@ -281,7 +297,7 @@ fn Bench.stop(edit self, take turn: Turn) {
       @withdraw(take ticket)
       @row_now(place, :stopped, @now - since)
     }
-    :asking => @row_now(place, :stopped, 0s)
+    :asking | :skipping => @row_now(place, :stopped, 0s)
   }
 
   none = @end_step(TraceRow { ..row, outcome: :stopped }) else panic("a stop ends its channel")

@@ -110,10 +110,22 @@ test "a group waits for its largest current, and then frees what the rest of it 
   expect whole_log()[3..] == ["30ms 1 granted 900", "50ms 3 granted 1000", "70ms 2 granted 800"]
 }
 
-test "a group that can never fit doesn't begin" {
-  programs = [joined(steps([(600, 10), (1001, 10)])), steps([(700, 30)])]
-  _ = run(programs, 1000, Settings { patience: 20ms })
-  expect trace_of(0)[0] == "skipped 0 20ms-20ms" and trace_of(1) == ["ran 700 0s-30ms"]
+test "a group is skipped whole before another channel's wait runs out at the same instant" {
+  group = joined(steps([(600, 10), (1001, 10), (0, 10)]))
+  _ = run([group + steps([(5, 10)]), group], 1000, Settings { patience: 20ms })
+  expect trace_of(0) == List<Text>.filled(3, "skipped 0 20ms-20ms") + ["ran 5 20ms-30ms"]
+  expect whole_log()[2..]
+    == List<Text>.filled(3, "20ms 0 skipped 0") + List<Text>.filled(3, "20ms 1 skipped 0")
+}
+
+test "a stop or a failed write ends a group that's being skipped" {
+  group = joined(steps(List.filled(100, (1001, 10))))
+  is_stop = each(false, true)
+  if is_stop { Recorder.stopping_write = 4 } else { Recorder.failing_write = 5 }
+  summary =
+    tasks.cancel_on_wake(stop, () => run([group], 1000, Settings { patience: 0s })).summaries[0]
+  expect summary.skipped == 2
+  expect summary.ending.text() == if is_stop { "stopped" } else { "failed to write" }
 }
 
 test "a joined step's current counts from its group's start" {
@@ -347,6 +359,13 @@ fn plain_run(programs: Programs, limit: Int, settings: Settings) -> PlainRun {
       plain.channels[at].began_at = now
       plain.channels[at].record("skipped", 0)
       plain.note(now, at, step, "skipped")
+
+      // The rest of the group is skipped as part of this, with no wait.
+      while programs[at].get(plain.channels[at].done)?.joined == :yes {
+        plain.channels[at].asked_at = now
+        plain.channels[at].record("skipped", 0)
+        plain.note(now, at, plain.channels[at].done, "skipped")
+      }
     } else if plain.total() + plain.channels[at].need() <= limit {
       plain.channels[at].asked_at = now
       plain.channels[at].begin(now, settings.cutoff)
@@ -457,7 +476,12 @@ test "by the traces alone, no supply or cell is overdriven, and nobody waits for
     reading = row.reading
     expect drawn_at(reading.start) <= reserved_at(reading.start, programs) <= 1000
     expect row.waited <= settings.patience
-    if row.outcome is :skipped { expect row.waited == settings.patience }
+    if row.place.number > 1 and programs[row.place.channel][row.place.number - 1].joined == :yes {
+      expect row.waited == 0s
+    } else if row.outcome is :skipped {
+      expect row.waited == settings.patience
+    }
+
     if settings.cutoff is some(mv) {
       expect max(reading.start_mv.abs(), reading.end_mv.abs()) <= F64(mv)
     }

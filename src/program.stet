@@ -50,7 +50,8 @@ pub Mistake is Shown {
 
 // Whether a quoted cell goes on past the end of this line, or holds a CR.
 fn has_broken_cell(line: Str) -> Bool {
-  if not line.has('"') { return false }
+  // Most lines needn't be parsed twice, since a closed cell has its quotes in pairs.
+  if line.count(`"`) % 2 == 0 and not line.has('\r') { return false }
 
   // Any other mistake is reported when the rows are decoded.
   rows = csv.rows(line, ',') catch e { return e.kind is :unclosed_quote }

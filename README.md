@@ -105,24 +105,28 @@ with the cutoff.
 - A request succeeds exactly when it fits, and no request that fits is left waiting.
 - A release frees only its own reservation. The current goes to the oldest waiting requests that
   fit.
-- A joined step *exchanges* the last pulse's reservation for its own. That succeeds exactly when the
-  new one fits, whoever is waiting, and so always if it's no larger. What's left goes to the oldest
-  waiting requests that fit.
+- The amount that's worked out for a step to reserve is the largest current of itself and the rest
+  of its group. A joined step's is never more than that of the step before it.
+- A joined step *exchanges* the last pulse's reservation for its own, which can't be refused. The
+  difference goes to the oldest waiting requests that fit.
 - A reservation can't be copied or forgotten, on any path. The compiler enforces this one.
 - A cell can only be switched on with a reservation, and at that reservation's current.
 - Switching a cell on or off keeps its charge and leaves the other cells alone.
 
 **Proved of a real run**
 - There's one supply, whose limit is `--limit`. The channels are given `--patience` and `--cutoff`.
-- A channel takes its program's steps in order. Each step asks for its own current, and has at most
-  one pulse, at that current. Its readings come from its own cell.
+- A channel takes its program's steps in order. A step asks for the largest current of itself and
+  the rest of its group, and has at most one pulse, at its own current. Its readings come from its
+  own cell.
 - A step counts as run only if its whole duration passed. A skipped step doesn't switch the cell on.
 - Only a pulse switches a cell on, and it switches it off before its reservation is released or
   exchanged.
 - A step asks for an exchange exactly when it's joined and the step before it ran, unless the
   channel ends first. None of the earlier pulse's current is freed before that.
-- Unless the run is being stopped, a step is skipped only after it has waited, and never if it's
-  given current, however late that comes.
+- A joined step never waits. Unless its channel ends or the run is being stopped, it runs if the
+  step before it ran, and is skipped without asking for current if that was skipped.
+- Unless the run is being stopped, a group's first step is skipped only after it has waited, and
+  never if it's given current, however late that comes.
 - A step never counts as run if the `end_mv` in its trace is past `--cutoff`. Without that option,
   no step is cut off.
 - A channel ends at its first cutoff, stop or failed write, or else after its last step. Its summary
@@ -141,9 +145,9 @@ carry over.
 - A channel that has just been granted current goes next. Otherwise the one that's due first does,
   with ties in the order that NOTES.md gives. The log is in time order.
 - Once a pulse has run and its row is written, a joined step after it asks for an exchange, for its
-  own current, before any current is freed or given.
-- A step that's recorded as run lasted exactly its duration, and one that's skipped waited exactly
-  the patience.
+  own current, before any current is freed or given. No joined step is ever logged as waiting.
+- A step that's recorded as run lasted exactly its duration. One that's skipped waited exactly the
+  patience if it's the first of its group, and otherwise not at all.
 - A program's planned charge is added up exactly.
 - No files are made without `--out`, or before the figures have been worked out. No figures are
   printed once a file has failed to be written or saved to disk, or a signal has been noticed.
@@ -152,35 +156,38 @@ carry over.
 - The supply never has to take back more than a channel holds. That's proved for any order of
   requests, releases and exchanges, in src/holders.stet. It assumes that a channel does one thing at
   a time, and that no release comes between a request's refusal and the start of its wait. Those two
-  are only tested.
-- The proofs about a step's pulse and cell assume that each reservation is for the channel and the
-  current that were asked for. That's proved separately, of the supply.
+  are only tested. It also assumes that no exchange asks for more, which is checked at run time.
+- The proofs about a step's pulse and cell assume that each reservation is for the channel, the
+  current and the amount that were asked for. That's proved separately, of the supply.
 - A rehearsal cuts a pulse off at its last microsecond within the cutoff. The search for that time
   is proved: the cell is within the cutoff then, and a microsecond later isn't, or else the time is
   0 for a cell that starts past it. That the search gets the right cutoff, and that its answer is
   used, are only tested.
 
 **Also checked at run time**, on every call: a channel holds all the current that it releases,
-exchanges or collects after a wait. An exchange stays on its own channel. A channel waits with only
-one request at a time, and only if that doesn't fit.
+exchanges or collects after a wait. A step's current is no larger than what it reserves. An exchange
+stays on its own channel, and never asks for more than it gives up. A channel waits with only one
+request at a time, and only if that doesn't fit.
 
 **Only tested**
-- Everything on the way in: parsing the options and the programs, which file goes to which channel,
-  and turning `duration_ms` into the duration that the proofs speak of.
+- Everything on the way in: parsing the options and the programs, including that no line or heading
+  is lost, which file goes to which channel, and turning `duration_ms` into the duration that the
+  proofs speak of.
 - Everything on the way out: writing the files and the summary, stopping at a signal, and the exit
   code that the program ends with.
 - With all the channels running, what the cells draw stays within what's reserved, and nothing is
   left reserved at the end. Simulations check this through races, failed writes, cutoffs and stops.
-- That in a real run, no other channel gets to ask between a pulse's end and its joined step's
-  exchange. Simulations check this in many orders of tasks.
+- That in a real run, a joined step begins, and frees what it doesn't need, as soon as the pulse
+  before it ends.
 - That a real wait lasts until patience runs out, that a channel wakes when it's granted current,
   and that the recorded times, currents and potentials are the real ones. The tests go up to a
   patience of 90 minutes and a cutoff of 48 V.
 - How a cell's potential is worked out, and that a pulse is cut off as it reaches the cutoff and no
   sooner. Both are compared with a plain model over whole runs.
 - The rest of a rehearsal, which is also compared with a plain model:
-  - that each step asks for its own current, and that its cell is switched off after its pulse
-  - that a joined step begins at once if its exchange succeeds
+  - that each step draws its own current and reserves the amount that was worked out for it, and
+    that its cell is switched off after its pulse
+  - that a joined step begins at once, and that a group runs whole or is skipped whole
   - which steps run, wait or are cut off
   - that `peak` is the true peak, and the figures for `ended`, `waited` and `charge`
 - A rehearsal's limits on size, and how a failed write or a stop ends one of its channels.

@@ -308,6 +308,7 @@ pub fn run(channel: Channel, steps: [Step], settings: Settings) -> Summary {
       and place.channel == channel
       and place.number == done + 1
       and place.demand.current == steps[done].current
+      and program.is_largest_in_rest_of_group(steps, done, place.demand.amount)
       and duration == steps[done].duration()
       and used == settings
   }

@@ -247,6 +247,7 @@ spec fn duration_of(place: Place, programs: [List<Step>]) -> Duration? {
 
 // The turn is due when its step should end, and only a group's first step asks or waits.
 spec fn is_on_time(turn: Turn, programs: [List<Step>], settings: Settings) -> Bool {
+  if turn.place.number < 1 { return false }
   match turn.stage {
     :pulsing(_, row) => row.outcome is :cut_off
       or (row.outcome is :ran
@@ -265,6 +266,10 @@ fn Bench.take_turn(edit self, take turn: Turn) -> Turn? {
   proved require @settings.patience >= 0s and is_on_time(turn, @programs, @settings)
   proved require @is_granted(turn) or @now == turn.due < end_of_clock
   claim before Recorder.trace(row) { is_exact(row, old @programs, old @settings) }
+  claim before Recorder.log(event) {
+    event.kind is not :waiting or not is_in_mid_group(event.place, old @programs)
+  }
+
   claim before Recorder.log(event) {
     event.at == old @now and event.supply_reserved <= old @ledger.limit
   }
@@ -315,6 +320,11 @@ pub fn run(programs: Programs, limit: Microamps, settings: Settings) -> Rehearse
   claim before Recorder.log(event) { event.supply_reserved <= limit }
   claim result.peak <= limit
   claim before Recorder.trace(row) { is_exact(row, programs, settings) }
+
+  // Only a group's first step ever waits.
+  claim before Recorder.log(event) {
+    event.kind is not :waiting or not is_in_mid_group(event.place, programs)
+  }
 
   // The log is in time order.
   claim before Recorder.log(event) {

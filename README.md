@@ -66,6 +66,17 @@ group runs whole or is skipped whole, unless its channel ends early.
 **The price is that a group needs its largest current from its start.** So it may wait or be skipped
 more often, and keep other channels waiting longer, even until they skip.
 
+## The charge in a real run
+
+**A pair with unequal halves doesn't balance in a real run,** even if it's joined and rehearses to
+0 nC. Each real pulse lasts a little longer than its duration, and that time counts for more at the
+larger current. 400 pairs of `400,1,` and `-100,4,yes` have left about 10000 nC.
+
+A trace has the measured times. To get the charge that a cell really got, in nC, add up
+`drawn_ua` × (`end_ms` − `start_ms`) over its rows:
+
+    awk -F, 'NR > 1 { nc += $4 * ($7 - $6) } END { printf "%.0f nC\n", nc }' results/channel-1.csv
+
 ## Rehearsing a run
 
     out/main --rehearse --limit 1000 --patience 500ms examples/*.csv

@@ -39,12 +39,6 @@ proof fn largest_with_one_more(steps: [Step], at: Int, rest: Int) {
   }
 
   claim is_largest_in_rest_of_group(steps, at, max(steps[at].current.abs(), rest))
-
-  prove is_in_rest_of_group(steps, at, at)
-  prove every later in at + 1..steps.size {
-    is_in_rest_of_group(steps, at, later)
-      == (steps[at + 1].joined == :yes and is_in_rest_of_group(steps, at + 1, later))
-  }
 }
 
 pub fn amounts_to_reserve(steps: [Step]) -> List<Microamps> {

@@ -35,7 +35,7 @@
 - In a real run, the other channels go on while a long group's skips are written, so their rows may
   come between those in the log.
 - The earlier pulse's row is written before its joined step begins, so in a real run the cell is off
-  for as long as that takes.
+  for as long as that takes, and the group frees nothing until then.
 - Small pulses may pass a large one that's waiting, even until it's skipped.
 - All channels have the same patience, and it starts again for each step that asks.
 - A pulse or a group that needs more than the whole supply waits and is skipped like any other.

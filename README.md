@@ -60,8 +60,8 @@ waits. When a pulse ends, whatever the group no longer needs goes to the oldest 
 that fit. A cutoff, a stop or a failed write still ends the channel, and frees all that it held.
 
 When a group's first step is skipped, the rest are skipped at once, without asking for current. Each
-counts as skipped, and has its own trace row and one `skipped` row in the log, with a wait of 0. So a
-group runs whole or is skipped whole, unless its channel ends early.
+counts as skipped, and has its own trace row and one `skipped` row in the log, with a wait of 0. So
+a group runs whole or is skipped whole, unless its channel ends early.
 
 **The price is that a group needs its largest current from its start.** So it may wait or be skipped
 more often, and keep other channels waiting longer, even until they skip.

@@ -754,3 +754,103 @@ test "a real run keeps one group whole, and skips another whole" with scenarios 
     ]
   })
 }
+
+test "a channel that's cut off doesn't hold up a pair that fits beside it" with scenarios {
+  with_tool(() => {
+    write_program("a.csv", "600,5000 100,10")
+    write_program("b.csv", "400,50 -400,50")
+    expect run_command("--limit 1000 --cutoff 60 --out results a.csv b.csv") == CommandResult {
+      exit_code: 1,
+      stdout: "channel 1: 0 ran, 0 skipped, cut off\nchannel 2: 2 ran, 0 skipped, finished\n",
+    }
+  })
+}
+
+test "a spreadsheet's byte-order mark, blank rows, padding and notes change no step"
+    with scenarios {
+  with_tool(() => {
+    write_program("a.csv", "800,1500")
+    write_file(
+      "b.csv",
+      "\u{feff},,,\r\nnote, current_ua ,note,\tduration_ms\r\n"
+        + "plate, 500,\"a, b\",20\r\n,,,\r\n\r\nstrip,-500,,20",
+    )
+    result = run_command("--rehearse --limit 1000 a.csv b.csv")
+    expect result.exit_code == 0 and result.stderr == ""
+    expect result.stdout.lines() == [
+      "channel 1: 1 ran, 0 skipped, finished",
+      "channel 2: 1 ran, 1 skipped, finished",
+      "channel 1: ended 1500.000 ms, waited 0.000 ms, charge 1200000 nC, planned 1200000 nC",
+      "channel 2: ended 1520.000 ms, waited 1500.000 ms, charge -10000 nC, planned 0 nC",
+      "supply: peak 800 uA, no waits from 1300 uA",
+    ]
+  })
+}
+
+test "a rehearsal reports a pulse that's cut off partway, and one that can't begin" with scenarios {
+  with_tool(() => {
+    write_program("a.csv", "1001,1 -1001,500")
+    write_program("b.csv", "7000,10 9000,10")
+    result = run_command("--rehearse --limit 10000 --cutoff 60 a.csv b.csv")
+    expect result.exit_code == 1 and result.stderr == ""
+    expect result.stdout.lines() == [
+      "channel 1: 1 ran, 0 skipped, cut off",
+      "channel 2: 0 ran, 0 skipped, cut off",
+      "channel 1: ended 71.185 ms, waited 0.000 ms, charge -69254 nC, planned -499499 nC",
+      "channel 2: ended 0.000 ms, waited 0.000 ms, charge 0 nC, planned 160000 nC",
+      "supply: peak 8001 uA, no waits from 8001 uA",
+    ]
+  })
+}
+
+test "a heading with a zero-width space is another heading, and is ignored" with scenarios {
+  with_tool(() => {
+    write_file("a.csv", "current_ua,duration_ms,joined\u{200b}\n600,20,\n-600,20,yes\n")
+    write_program("b.csv", "700,100")
+    result = run_command("--rehearse --limit 1000 --patience 50ms a.csv b.csv")
+    expect result.exit_code == 0 and result.stderr == ""
+    expect result.stdout.lines() == [
+      "channel 1: 1 ran, 1 skipped, finished",
+      "channel 2: 1 ran, 0 skipped, finished",
+      "channel 1: ended 70.000 ms, waited 50.000 ms, charge 12000 nC, planned 0 nC",
+      "channel 2: ended 120.000 ms, waited 20.000 ms, charge 70000 nC, planned 70000 nC",
+      "supply: peak 700 uA, no waits from 1300 uA",
+    ]
+  })
+}
+
+test "two columns for joining are reported with their file and line" with scenarios {
+  with_tool(() => {
+    write_program("a.csv", "600,20")
+    write_file("b.csv", "joined,current_ua,duration_ms,joined\nno,500,20,no\n")
+    expect run_command("--limit 1000 --out results a.csv b.csv")
+      == refused("b.csv: two columns have the same name, on line 1")
+  })
+}
+
+test "a rehearsal takes at most eight programs" with scenarios {
+  with_tool(() => {
+    write_program("a.csv", "100,10")
+    expect run_command("--rehearse --limit 1000" + " a.csv".repeat(9))
+      == refused("PROGRAM: must be one to eight files (see --help)")
+  })
+}
+
+test "a step that outlasts the clock is too large to rehearse" with scenarios {
+  with_tool(() => {
+    write_program("a.csv", "100,1152921504606847")
+    expect run_command("--rehearse --limit 1000 a.csv") == refused(
+      "too large to rehearse exactly: "
+        + "with no waits, it would last 2^60 microseconds (about 36,000 years) or more"
+    )
+  })
+}
+
+test "a folder that can't be made gives exit code 3" with scenarios {
+  with_tool(() => {
+    write_program("a.csv", "100,10")
+    result = run_command("--limit 1000 --out a.csv/results a.csv")
+    expect result.exit_code == 3 and result.stdout == ""
+    expect result.stderr.starts_with("current-budget: a.csv/results: ")
+  })
+}

@@ -94,13 +94,12 @@ fn get_headroom(place: Place, patience: Duration, take start: Start) -> (Reserva
   }
 }
 
-// Runs as much of the pulse as keeps the cell within the cutoff, which may be none of it. A pulse
-// that runs to its end keeps its current if the next step is joined.
+// Runs as much of the pulse as keeps the cell within the cutoff. If that's none of it, the
+// reservation is released unspent.
 fn deliver(
   take reservation: Reservation,
   duration: Duration,
   cutoff: Millivolts?,
-  is_next_joined: Bool,
 ) -> (Outcome, Reading, Spent?) {
   var safe_time = duration
   if cutoff is some(mv) and Cells.time_to_cutoff(reservation, mv, Clock.monotonic()) is some(time) {
@@ -125,9 +124,28 @@ fn deliver(
     :cut_off
   }
 
-  if outcome is :ran and is_next_joined { return (outcome, done.reading, take spent) }
-  spent.release()
-  (outcome, done.reading, none)
+  (outcome, done.reading, take spent)
+}
+
+// Decides how the next step begins, and frees the pulse's current unless that step is to hold it.
+fn next_start(outcome: Outcome, take pulsed: Spent?, is_next_joined: Bool) -> Start {
+  if take pulsed is some(spent) {
+    if outcome is :ran and is_next_joined { return :holding(take spent) }
+    spent.release()
+  }
+
+  if outcome is :skipped and is_next_joined { :skipping } else { :asking }
+}
+
+fn record(row: TraceRow) {
+  match row.outcome {
+    :ran => {}
+    :skipped => log(row.place, :skipped, row.waited)
+    :cut_off => log(row.place, :cut_off, row.waited)
+    :stopped => log(row.place, :stopped, row.waited)
+  }
+
+  Recorder.trace(row)
 }
 
 // A pulse takes its channel from its reservation, so this relies on the supply's answers.
@@ -139,14 +157,14 @@ spec fn was_logged(kind: EventKind, waited: Duration) -> Bool {
   any Recorder.log(event) returned _ { event.kind == kind and event.waited == waited }
 }
 
-// `start` comes with how this step begins, and leaves with how the next one does.
+// Returns this step's outcome, and how the next one begins.
 fn run_step(
   place: Place,
   duration: Duration,
   settings: Settings,
   is_next_joined: Bool,
-  edit start: Start,
-) -> Outcome {
+  take start: Start,
+) -> (Outcome, Start) {
   proved require duration > 0s
 
   // A step asks for its own demand, on its own channel, whether or not it has to wait.
@@ -174,27 +192,27 @@ fn run_step(
 
   // Once a group has begun, none of its steps waits or is skipped, unless the run is being stopped.
   claim if old start is :holding(_) { Supply.join_line never called }
-  claim if succeeds and result is :skipped {
+  claim if succeeds and result.0 is :skipped {
     old start is not :holding(_) or is_stopping returned true
   }
 
   // Current is kept just when the pulse ran and the next step is joined, and none of it is freed.
   claim if succeeds {
-    (start is :holding(_)) == (result is :ran and is_next_joined)
+    (result.1 is :holding(_)) == (result.0 is :ran and is_next_joined)
   }
 
-  claim if start is :holding(_) { Supply.release never called }
+  claim if succeeds and result.1 is :holding(_) { Supply.release never called }
 
   // A skip takes the next step with it just when that's joined. Then it neither asks nor waits.
   claim if succeeds {
-    (start is :skipping) == (result is :skipped and is_next_joined)
+    (result.1 is :skipping) == (result.0 is :skipped and is_next_joined)
   }
 
   claim if old start is :skipping {
     Supply.try_reserve never called and Cells.switch_on never called
   }
 
-  claim if succeeds and old start is :skipping { result is :skipped | :stopped }
+  claim if succeeds and old start is :skipping { result.0 is :skipped | :stopped }
   claim before Recorder.trace(row) { old start is :asking or row.waited == 0s }
 
   // It joins the line at most once, and only after a refusal, as holders.stet assumes.
@@ -210,11 +228,11 @@ fn run_step(
   }
 
   claim Cells.switch_on.calls.size <= 1
-  claim if succeeds and result is :ran {
+  claim if succeeds and result.0 is :ran {
     pulse.spend(duration: duration) called and Timer.sleep(duration) returned :woke
   }
 
-  claim if succeeds and result is :skipped { Cells.switch_on never called }
+  claim if succeeds and result.0 is :skipped { Cells.switch_on never called }
 
   // A pulse's length is limited by the cutoff just as it was given, however large it is.
   claim before Cells.time_to_cutoff(_, mv, _) { settings.cutoff == mv }
@@ -225,13 +243,13 @@ fn run_step(
   }
 
   // Unless the run is being stopped, a step is skipped only with its group, or after it has waited.
-  claim if succeeds and result is :skipped {
+  claim if succeeds and result.0 is :skipped {
     is_stopping returned true or old start is :skipping or Supply.leave_line returned none
   }
 
   // Unless the run is being stopped, a step that's given current isn't skipped, however late the
   // grant comes.
-  claim if succeeds and result is :skipped {
+  claim if succeeds and result.0 is :skipped {
     is_stopping returned true
       or not (Supply.try_reserve returned some(_)
         or Supply.leave_line returned some(_)
@@ -239,8 +257,8 @@ fn run_step(
   }
 
   // A step ends its channel early only for a cutoff that the user set, or for a stop.
-  claim if succeeds and result is :cut_off { settings.cutoff is not none }
-  claim if succeeds and result is :stopped {
+  claim if succeeds and result.0 is :cut_off { settings.cutoff is not none }
+  claim if succeeds and result.0 is :stopped {
     is_stopping returned true or (Timer.sleep called and not Timer.sleep returned :woke)
   }
 
@@ -253,7 +271,7 @@ fn run_step(
   // the log, with the same waiting time as in the trace.
   claim if succeeds { Recorder.trace.calls.size == 1 }
   claim if succeeds {
-    every Recorder.trace(row) returned _ { row.outcome == result }
+    every Recorder.trace(row) returned _ { row.outcome == result.0 }
   }
 
   claim before Recorder.log(event) { event.place == place }
@@ -270,9 +288,9 @@ fn run_step(
 
   claim if succeeds { Recorder.log never failed and Recorder.trace never failed }
 
-  (headroom, waited) = get_headroom(place, settings.patience, replace(edit start, :asking))
-  (outcome, reading, keeping) = match take headroom {
-    some(reservation) => deliver(take reservation, duration, settings.cutoff, is_next_joined)
+  (headroom, waited) = get_headroom(place, settings.patience, take start)
+  (outcome, reading, pulsed) = match take headroom {
+    some(reservation) => deliver(take reservation, duration, settings.cutoff)
     none => (
       if is_stopping() { Outcome.stopped } else { Outcome.skipped },
       pulse.read_at_rest(place.channel),
@@ -280,22 +298,21 @@ fn run_step(
     )
   }
 
-  next: Start = match take keeping {
-    some(spent) => :holding(take spent)
-    none => if outcome is :skipped and is_next_joined { :skipping } else { :asking }
+  next = next_start(outcome, take pulsed, is_next_joined)
+  record(TraceRow { place, outcome, waited, reading }) catch e {
+    release(take next)
+    fail e
   }
 
-  :asking = replace(edit start, take next) else panic("this step has taken its own start")
+  (outcome, take next)
+}
 
-  match outcome {
-    :ran => {}
-    :skipped => log(place, :skipped, waited)
-    :cut_off => log(place, :cut_off, waited)
-    :stopped => log(place, :stopped, waited)
-  }
+spec fn was_last_traced_as(outcome: Outcome) -> Bool {
+  last Recorder.trace(row) returned _ and row.outcome == outcome
+}
 
-  Recorder.trace(TraceRow { place, outcome, waited, reading })
-  outcome
+spec fn count_traced_as(outcome: Outcome) -> Int {
+  Recorder.trace.calls.count(call => call.result is not none and call.args.row.outcome == outcome)
 }
 
 // A failure ends only this channel, so it's returned in the summary.
@@ -320,32 +337,40 @@ pub fn run(channel: Channel, steps: [Step], settings: Settings) -> Summary {
   claim before run_step(_, _, _, _, start) {
     done = run_step.calls.size
     done < steps.size
-      and (start is :holding(_)) == (steps[done].joined == :yes and last run_step returned :ran)
-      and (start is :skipping) == (steps[done].joined == :yes and last run_step returned :skipped)
+      and (start is :holding(_)) == (steps[done].joined == :yes and was_last_traced_as(:ran))
+      and (start is :skipping) == (steps[done].joined == :yes and was_last_traced_as(:skipped))
   }
 
   // No step follows a cutoff, a stop or a failed write, and the summary says which it was.
   claim before run_step(_, _, _, _, _) {
-    not (run_step returned :cut_off or run_step returned :stopped or run_step failed _)
+    not (run_step returned (:cut_off, _) or run_step returned (:stopped, _) or run_step failed _)
   }
 
-  claim (result.ending is :cut_off) == (run_step returned :cut_off)
-  claim (result.ending is :stopped) == (run_step returned :stopped)
+  claim (result.ending is :cut_off) == (run_step returned (:cut_off, _))
+  claim (result.ending is :stopped) == (run_step returned (:stopped, _))
   claim (result.ending is :write_failed(_)) == (run_step failed _)
-  claim result.ran == run_step.calls.count(call => call.result is some(:ran))
-  claim result.skipped == run_step.calls.count(call => call.result is some(:skipped))
+  claim result.ran == count_traced_as(:ran)
+  claim result.skipped == count_traced_as(:skipped)
 
   amounts = program.amounts_to_reserve(steps)
   var summary = Summary {}, start: Start = :asking
   for index, step in steps {
+    invariant summary.ran == count_traced_as(:ran) and summary.skipped == count_traced_as(:skipped)
+
     demand = Demand { current: step.current, amount: amounts[index] }
     place = Place { channel, number: index + 1, demand }
-    is_next_joined = steps.get(index + 1) is some(next) and next.is_joined()
-    outcome = run_step(place, step.duration(), settings, is_next_joined, edit start) catch e {
-      summary.ending = :write_failed("{e}")
-      break
+    is_next_joined = steps.get(index + 1) is some(later) and later.is_joined()
+    (outcome, next) = run_step(
+      place,
+      step.duration(),
+      settings,
+      is_next_joined,
+      take start,
+    ) catch e {
+      return Summary { ..summary, ending: :write_failed("{e}") }
     }
 
+    start = take next
     match outcome {
       :ran => summary.ran += 1
       :skipped => summary.skipped += 1
@@ -356,7 +381,7 @@ pub fn run(channel: Channel, steps: [Step], settings: Settings) -> Summary {
     if outcome is :cut_off | :stopped { break }
   }
 
-  release(take start)  // A failed write can leave current that was kept for the next step.
+  release(take start)  // Nothing is joined to the last step, but the compiler can't tell.
   summary
 }
 

@@ -141,16 +141,15 @@ test "a group that can never fit is skipped whole, and the step after it asks as
 
 test "a stop ends a group that's being skipped" {
   place = Place { channel: 0, number: 2, demand: exactly(-600) }
-  var start = Start.skipping
-  outcome = tasks.limit_waits(1s, () => {
+  (outcome, next) = tasks.limit_waits(1s, () => {
     _ = Timer.sleep(1h)  // The stop comes here.
-    run_step(place, 10ms, Settings { patience: 1s }, true, edit start) catch _ {
+    run_step(place, 10ms, Settings { patience: 1s }, true, :skipping) catch _ {
       panic("the write should work")
     }
   })
 
-  expect outcome is :stopped and start is :asking
-  release(take start)
+  expect outcome is :stopped and next is :asking
+  release(take next)
 }
 
 test "a joined step can be cut off, and then the next doesn't ask" {

@@ -1,4 +1,6 @@
 // Runs one channel's program, asking the supply for headroom before each pulse.
+part channel_rules
+
 import tasks
 import ./cells { Cells, Millivolts }
 import ./program { Step }
@@ -148,16 +150,8 @@ fn record(row: TraceRow) {
   Recorder.trace(row)
 }
 
-// A pulse takes its channel from its reservation, so this relies on the supply's answers.
-spec fn is_own(channel: Channel, place: Place) -> Bool {
-  if supply.answered_as_asked() { channel == place.channel }
-}
-
-spec fn was_logged(kind: EventKind, waited: Duration) -> Bool {
-  any Recorder.log(event) returned _ { event.kind == kind and event.waited == waited }
-}
-
-// Returns this step's outcome, and how the next one begins.
+// Returns this step's outcome, and how the next one begins. The claims' terms are defined in
+// channel_rules.stet.
 fn run_step(
   place: Place,
   duration: Duration,
@@ -167,126 +161,33 @@ fn run_step(
 ) -> (Outcome, Start) {
   proved require duration > 0s
 
-  // A step asks for its own demand, on its own channel, whether or not it has to wait.
-  claim before Supply.try_reserve(channel, demand) {
-    channel == place.channel and demand == place.demand
-  }
-
-  claim before Supply.join_line(channel, demand) {
-    channel == place.channel and demand == place.demand
-  }
-
-  claim before Supply.exchange(_, channel, demand) {
-    channel == place.channel and demand == place.demand
-  }
-
-  // A step that had current kept for it asks in exchange, before it waits or frees any current.
-  claim before Supply.exchange(_, _, _) {
-    old start is :holding(_)
-      and not (let_others_run called or Timer.sleep called or Supply.release called)
-      and not (Supply.try_reserve called or Supply.exchange called)
-  }
-
-  claim if old start is :holding(_) { Supply.exchange called or is_stopping returned true }
+  // It asks for its own demand. If current was kept for it, it exchanges that straight away.
+  claim before Supply.try_reserve(channel, demand) { is_request_of(place, channel, demand) }
+  claim before Supply.join_line(channel, demand) { is_request_of(place, channel, demand) }
+  claim before Supply.exchange(_, channel, demand) { is_request_of(place, channel, demand) }
   claim before Supply.try_reserve(_, _) { not Supply.exchange called }
+  claim before Supply.join_line(_, _) { may_join_line() }
+  claim before Supply.exchange(_, _, _) { old start is :holding(_) and has_done_nothing_yet() }
+  claim follows_its_group(old start)
 
-  // Once a group has begun, none of its steps waits or is skipped, unless the run is being stopped.
-  claim if old start is :holding(_) { Supply.join_line never called }
-  claim if succeeds and result.0 is :skipped {
-    old start is not :holding(_) or is_stopping returned true
-  }
-
-  // Current is kept just when the pulse ran and the next step is joined, and none of it is freed.
-  claim if succeeds {
-    (result.1 is :holding(_)) == (result.0 is :ran and is_next_joined)
-  }
-
-  claim if succeeds and result.1 is :holding(_) { Supply.release never called }
-
-  // A skip takes the next step with it just when that's joined. Then it neither asks nor waits.
-  claim if succeeds {
-    (result.1 is :skipping) == (result.0 is :skipped and is_next_joined)
-  }
-
-  claim if old start is :skipping {
-    Supply.try_reserve never called and Cells.switch_on never called
-  }
-
-  claim if succeeds and old start is :skipping { result.0 is :skipped | :stopped }
-  claim before Recorder.trace(row) { old start is :asking or row.waited == 0s }
-
-  // It joins the line at most once, and only after a refusal, as holders.stet assumes.
-  claim before Supply.join_line(_, _) {
-    Supply.try_reserve returned none and not Supply.join_line called
-  }
-
-  // The cell draws the step's own current, in the step's only pulse.
-  claim before Cells.switch_on(paid, _) {
-    if supply.answered_as_asked() {
-      paid.channel == place.channel and paid.demand == place.demand
-    }
-  }
-
+  // It has at most one pulse, on its own cell, at its own current and with the cutoff as given.
   claim Cells.switch_on.calls.size <= 1
-  claim if succeeds and result.0 is :ran {
-    pulse.spend(duration: duration) called and Timer.sleep(duration) returned :woke
-  }
-
-  claim if succeeds and result.0 is :skipped { Cells.switch_on never called }
-
-  // A pulse's length is limited by the cutoff just as it was given, however large it is.
+  claim before Cells.switch_on(paid, _) { is_own_reservation(place, paid) }
+  claim before Cells.potential_mv(channel, _) { is_own_cell(place, channel) }
+  claim before Cells.current(channel) { is_own_cell(place, channel) }
+  claim before Cells.switch_off(channel, _) { is_own_cell(place, channel) }
   claim before Cells.time_to_cutoff(_, mv, _) { settings.cutoff == mv }
 
-  // No step is recorded as run if it left its cell past the cutoff.
-  claim before Recorder.trace(row) {
-    if row.outcome is :ran and settings.cutoff is some(mv) { row.reading.end_mv.abs() <= F64(mv) }
-  }
+  // Its outcome says what happened, and decides how a joined step begins.
+  claim if succeeds { has_cause(result.0, old start, duration, settings) }
+  claim if succeeds { is_start_after(result.0, is_next_joined, result.1) }
 
-  // Unless the run is being stopped, a step is skipped only with its group, or after it has waited.
-  claim if succeeds and result.0 is :skipped {
-    is_stopping returned true or old start is :skipping or Supply.leave_line returned none
-  }
-
-  // Unless the run is being stopped, a step that's given current isn't skipped, however late the
-  // grant comes.
-  claim if succeeds and result.0 is :skipped {
-    is_stopping returned true
-      or not (Supply.try_reserve returned some(_)
-        or Supply.leave_line returned some(_)
-        or Supply.exchange called)
-  }
-
-  // A step ends its channel early only for a cutoff that the user set, or for a stop.
-  claim if succeeds and result.0 is :cut_off { settings.cutoff is not none }
-  claim if succeeds and result.0 is :stopped {
-    is_stopping returned true or (Timer.sleep called and not Timer.sleep returned :woke)
-  }
-
-  // It reads and switches off only its own cell.
-  claim before Cells.potential_mv(channel, _) { is_own(channel, place) }
-  claim before Cells.current(channel) { is_own(channel, place) }
-  claim before Cells.switch_off(channel, _) { is_own(channel, place) }
-
-  // A step that ends has one row in the trace. By then its wait, its grant and any early end are in
-  // the log, with the same waiting time as in the trace.
-  claim if succeeds { Recorder.trace.calls.size == 1 }
-  claim if succeeds {
-    every Recorder.trace(row) returned _ { row.outcome == result.0 }
-  }
-
+  // It writes its own events to the log, and then one row to the trace.
   claim before Recorder.log(event) { event.place == place }
-  claim before Recorder.trace(row) {
-    row.place == place
-      and (not Supply.join_line called or was_logged(:waiting, 0s))
-      and match row.outcome {
-        :ran => not Supply.join_line called or was_logged(:granted, row.waited)
-        :skipped => was_logged(:skipped, row.waited)
-        :cut_off => was_logged(:cut_off, row.waited)
-        :stopped => was_logged(:stopped, row.waited)
-      }
-  }
-
-  claim if succeeds { Recorder.log never failed and Recorder.trace never failed }
+  claim before Recorder.trace(row) { row.place == place and is_fully_logged(row) }
+  claim before Recorder.trace(row) { old start is :asking or row.waited == 0s }
+  claim before Recorder.trace(row) { row.outcome is not :ran or ends_within_cutoff(row, settings) }
+  claim if succeeds { was_traced_once_as(result.0) }
 
   (headroom, waited) = get_headroom(place, settings.patience, take start)
   (outcome, reading, pulsed) = match take headroom {
@@ -305,14 +206,6 @@ fn run_step(
   }
 
   (outcome, take next)
-}
-
-spec fn was_last_traced_as(outcome: Outcome) -> Bool {
-  last Recorder.trace(row) returned _ and row.outcome == outcome
-}
-
-spec fn count_traced_as(outcome: Outcome) -> Int {
-  Recorder.trace.calls.count(call => call.result is not none and call.args.row.outcome == outcome)
 }
 
 // A failure ends only this channel, so it's returned in the summary.

@@ -6,20 +6,8 @@ import ./cells { Cells, Millivolts }
 import ./program { Step }
 import ./pulse { Reading, Spent }
 import ./records { Event, EventKind, Outcome, Place, Recorder, TraceRow }
+import ./runs { Programs, Settings, Summary }
 import ./supply { Channel, Demand, Reservation, Supply, Ticket }
-
-pub data Settings { patience: Duration, cutoff: Millivolts? = none }
-
-pub type Ending = finished | cut_off | stopped | write_failed(Text)
-
-pub table Ending.text(self) -> Str {
-  :finished        => "finished"
-  :cut_off         => "cut off"
-  :stopped         => "stopped"
-  :write_failed(_) => "failed to write"
-}
-
-pub data Summary { ran: Int = 0, skipped: Int = 0, ending: Ending = :finished }
 
 type Answer = granted(Reservation) | in_line(Ticket)
 
@@ -140,13 +128,7 @@ fn next_start(outcome: Outcome, take pulsed: Spent?, is_next_joined: Bool) -> St
 }
 
 fn record(row: TraceRow) {
-  match row.outcome {
-    :ran => {}
-    :skipped => log(row.place, :skipped, row.waited)
-    :cut_off => log(row.place, :cut_off, row.waited)
-    :stopped => log(row.place, :stopped, row.waited)
-  }
-
+  if row.outcome.event is some(kind) { log(row.place, kind, row.waited) }
   Recorder.trace(row)
 }
 
@@ -264,21 +246,13 @@ pub fn run(channel: Channel, steps: [Step], settings: Settings) -> Summary {
     }
 
     start = take next
-    match outcome {
-      :ran => summary.ran += 1
-      :skipped => summary.skipped += 1
-      :cut_off => summary.ending = :cut_off
-      :stopped => summary.ending = :stopped
-    }
-
-    if outcome is :cut_off | :stopped { break }
+    summary.count(outcome)
+    if outcome.ends_channel { break }
   }
 
   release(take start)  // Nothing is joined to the last step, but the compiler can't tell.
   summary
 }
-
-pub type Programs = List<List<Step>> where it.size <= supply.channel_count
 
 pub fn run_all(programs: Programs, settings: Settings) -> List<Summary> {
   // A channel runs its own program.

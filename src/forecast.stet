@@ -1,10 +1,10 @@
 // Works out the figures that a rehearsal reports, by adding up its traces in place of writing them.
 import io
-import ./channel { Programs, Settings, Summary }
 import ./output { ms_text }
 import ./program { Step }
 import ./records { Event, Recorder, TraceRow }
 import ./rehearsal { Rehearsed }
+import ./runs { Programs, Settings, Summary }
 import ./supply { Microamps }
 
 pub table TooLarge | message: Str {

@@ -4,13 +4,14 @@ import sockets
 import system
 import tasks
 import ./cells { Cells, Millivolts, Rack }
-import ./channel { Programs, Settings, Summary }
+import ./channel
 import ./forecast
 import ./output { NotEmpty, Output }
 import ./program { Step }
 import ./pulse
 import ./records { Recorder }
 import ./rehearsal
+import ./runs { Programs, Settings, Summary }
 import ./supply { Ledger, Microamps, Supply }
 
 // A cell draws current only in a pulse that a reservation has paid for.

@@ -6,7 +6,13 @@ import ./supply { Channel, Demand, Microamps }
 // A step of one channel's program. `number` counts from 1.
 pub data Place { channel: Channel, number: Int, demand: Demand }
 
-pub type Outcome = ran | skipped | cut_off | stopped
+// How a step ended, and the event that this adds to the log just before the step's row is written.
+pub table Outcome | event: EventKind? | ends_channel: Bool {
+  ran             | none              | false
+  skipped         | :skipped          | false
+  cut_off         | :cut_off          | true
+  stopped         | :stopped          | true
+}
 
 pub data TraceRow { place: Place, outcome: Outcome, waited: Duration, reading: Reading }
 

@@ -2,10 +2,10 @@
 // passes: each channel has one turn on an agenda until it ends, and the clock jumps to the next.
 import tasks
 import ./cells { Rack }
-import ./channel { Programs, Settings, Summary }
 import ./program { Step }
 import ./pulse { Reading }
 import ./records { Event, EventKind, Outcome, Place, Recorder, TraceRow }
+import ./runs { Programs, Settings, Summary }
 import ./supply { Channel, Demand, Ledger, Microamps, Reservation, Ticket }
 
 // The clock covers 2^60 µs. A sum of times stops at `end_of_clock`, so only earlier ones are exact.
@@ -101,28 +101,15 @@ fn Bench.row_now(self, place: Place, outcome: Outcome, waited: Duration) -> Trac
 }
 
 fn Bench.record(edit self, row: TraceRow) {
-  match row.outcome {
-    :ran => {}
-    :skipped => @log(row.place, :skipped, row.waited)
-    :cut_off => @log(row.place, :cut_off, row.waited)
-    :stopped => @log(row.place, :stopped, row.waited)
-  }
-
+  if row.outcome.event is some(kind) { @log(row.place, kind, row.waited) }
   Recorder.trace(row)
-
-  edit summary = @summaries[row.place.channel]
-  match row.outcome {
-    :ran => summary.ran += 1
-    :skipped => summary.skipped += 1
-    :cut_off => summary.ending = :cut_off
-    :stopped => summary.ending = :stopped
-  }
+  @summaries[row.place.channel].count(row.outcome)
 }
 
 // Records a step, and returns its channel's next turn, unless the channel has ended.
 fn Bench.end_step(edit self, row: TraceRow) -> Turn? {
   @record(row)
-  if row.outcome is :cut_off | :stopped { return none }
+  if row.outcome.ends_channel { return none }
   if @joined_to(row, :skipped) is some(place) { return Turn { place, due: @now, stage: :skipping } }
   @step_after(row.place.channel, row.place.number)
 }

@@ -7,6 +7,7 @@ import ./program { Step }
 import ./pulse { Reading, Spent }
 import ./records { Event, EventKind, Outcome, Place, Recorder, TraceRow }
 import ./runs { Programs, Settings, Summary }
+import ./schedule { Schedule }
 import ./supply { Channel, Demand, Reservation, Supply, Ticket }
 
 type Answer = granted(Reservation) | in_line(Ticket)
@@ -207,13 +208,10 @@ pub fn run(channel: Channel, steps: [Step], settings: Settings) -> Summary {
 
   claim if result.ending is :finished { run_step.calls.size == steps.size }
 
-  // A joined step holds its current if the step before it ran, and is skipped if that was. The
-  // others ask.
+  // Each step begins as its mark and the step before it call for.
   claim before run_step(_, _, _, _, start) {
     done = run_step.calls.size
-    done < steps.size
-      and (start is :holding(_)) == (steps[done].joined == :yes and was_last_traced_as(:ran))
-      and (start is :skipping) == (steps[done].joined == :yes and was_last_traced_as(:skipped))
+    done < steps.size and is_start_of(steps[done], start)
   }
 
   // No step follows a cutoff, a stop or a failed write, and the summary says which it was.
@@ -227,21 +225,16 @@ pub fn run(channel: Channel, steps: [Step], settings: Settings) -> Summary {
   claim result.ran == count_traced_as(:ran)
   claim result.skipped == count_traced_as(:skipped)
 
-  amounts = program.amounts_to_reserve(steps)
+  schedule = Schedule.new(steps)
   var summary = Summary {}, start: Start = :asking
-  for index, step in steps {
+  for index in 0..steps.size {
     invariant summary.ran == count_traced_as(:ran) and summary.skipped == count_traced_as(:skipped)
+    invariant if index < steps.size { is_start_of(steps[index], start) }
 
-    demand = Demand { current: step.current, amount: amounts[index] }
-    place = Place { channel, number: index + 1, demand }
-    is_next_joined = steps.get(index + 1) is some(later) and later.is_joined()
-    (outcome, next) = run_step(
-      place,
-      step.duration(),
-      settings,
-      is_next_joined,
-      take start,
-    ) catch e {
+    place = schedule.place(channel, index)
+    duration = schedule.duration(place)
+    is_next_joined = schedule.is_next_joined(place)
+    (outcome, next) = run_step(place, duration, settings, is_next_joined, take start) catch e {
       return Summary { ..summary, ending: :write_failed("{e}") }
     }
 

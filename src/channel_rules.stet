@@ -101,6 +101,13 @@ spec fn was_traced_once_as(outcome: Outcome) -> Bool {
 
 // ---- A whole program ----
 
+// A joined step holds its current if the step before it ran, and is skipped if that was. The others
+// ask.
+spec fn is_start_of(step: Step, start: Start) -> Bool {
+  (start is :holding(_)) == (step.joined == :yes and was_last_traced_as(:ran))
+    and (start is :skipping) == (step.joined == :yes and was_last_traced_as(:skipped))
+}
+
 spec fn was_last_traced_as(outcome: Outcome) -> Bool {
   last Recorder.trace(row) returned _ and row.outcome == outcome
 }

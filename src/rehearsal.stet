@@ -6,7 +6,8 @@ import ./program { Step }
 import ./pulse { Reading }
 import ./records { Event, EventKind, Outcome, Place, Recorder, TraceRow }
 import ./runs { Programs, Settings, Summary }
-import ./supply { Channel, Demand, Ledger, Microamps, Reservation, Ticket }
+import ./schedule { Schedule }
+import ./supply { Channel, Ledger, Microamps, Reservation, Ticket }
 
 // The clock covers 2^60 µs. A sum of times stops at `end_of_clock`, so only earlier ones are exact.
 pub const start = MonotonicTime.distant_past()
@@ -38,14 +39,15 @@ fn Turn.order(self) -> (MonotonicTime, Int, Channel) {
 }
 
 type Bench {
-  programs: [List<Step>],
-  amounts: List<List<Microamps>>,  // What each of the programs' steps reserves.
+  schedules: List<Schedule>,
   settings: Settings,
   ledger: Ledger,
   rack: Rack,
   summaries: List<Summary>,
   now: MonotonicTime = start,
 }
+
+spec fn Bench.programs(self) -> [[Step]] { @schedules.map(schedule => schedule.steps) }
 
 fn Bench.is_granted(self, turn: Turn) -> Bool {
   turn.stage is :waiting(_, _) and not @ledger.is_waiting(turn.place.channel)
@@ -77,17 +79,6 @@ fn Bench.next_turn(self, agenda: [Turn]) -> (Int, MonotonicTime)? {
   (first, agenda[first].due)
 }
 
-fn Bench.place_after(self, channel: Channel, steps_done: Int) -> Place? {
-  step = try @programs[channel].get(steps_done)
-  demand = Demand { current: step.current, amount: @amounts[channel][steps_done] }
-  Place { channel, number: steps_done + 1, demand }
-}
-
-// Returns the turn in which a channel asks for its next step, if it has one.
-fn Bench.step_after(self, channel: Channel, steps_done: Int) -> Turn? {
-  Turn { place: try @place_after(channel, steps_done), due: @now, stage: :asking }
-}
-
 fn Bench.log(self, place: Place, kind: EventKind, waited: Duration) {
   Recorder.log(Event { at: @now, place, kind, waited, supply_reserved: @ledger.total })
 }
@@ -110,8 +101,11 @@ fn Bench.record(edit self, row: TraceRow) {
 fn Bench.end_step(edit self, row: TraceRow) -> Turn? {
   @record(row)
   if row.outcome.ends_channel { return none }
-  if @joined_to(row, :skipped) is some(place) { return Turn { place, due: @now, stage: :skipping } }
-  @step_after(row.place.channel, row.place.number)
+
+  schedule = @schedules[row.place.channel]
+  place = try schedule.after(row.place)
+  shares_skip = row.outcome is :skipped and schedule.is_next_joined(row.place)
+  Turn { place, due: @now, stage: if shares_skip { :skipping } else { :asking } }
 }
 
 // A pulse that can't last a microsecond leaves its cell off, but holds its current until its turn.
@@ -121,7 +115,7 @@ fn Bench.begin_pulse(
   place: Place,
   waited: Duration,
 ) -> Turn {
-  duration = @programs[place.channel][place.number - 1].duration()
+  duration = @schedules[place.channel].duration(place)
   length = match @settings.cutoff {
     some(cutoff) => @rack.time_within(reservation, cutoff, duration, @now)
     none => duration
@@ -139,18 +133,11 @@ fn Bench.switch_off(edit self, channel: Channel, begun: TraceRow) -> TraceRow {
   TraceRow { ..begun, reading: Reading { ..begun.reading, end: @now, end_mv } }
 }
 
-// Returns the step that's joined to this one, if there is one and this one had that outcome.
-fn Bench.joined_to(self, row: TraceRow, outcome: Outcome) -> Place? {
-  step = try @programs[row.place.channel].get(row.place.number)
-  if row.outcome != outcome or not step.is_joined() { return none }
-  @place_after(row.place.channel, row.place.number)
-}
-
 // A joined step begins within this same turn, so that no other channel can come between.
 fn Bench.end_pulse(edit self, take spent: Reservation, begun: TraceRow) -> Turn? {
   // The exchange is made exactly when the pulse ran and the next step is joined, unless the pulse's
   // row can't be written. It's that step's own, and no current is freed or given before it.
-  spec next_step = (old @programs).get(begun.place.channel)?.get(begun.place.number)
+  spec next_step = (old self).programs().get(begun.place.channel)?.get(begun.place.number)
   spec is_joined = begun.outcome is :ran and next_step?.joined == :yes
   claim if succeeds { (Ledger.exchange called) == is_joined }
   claim before Ledger.exchange(_, _, channel, demand) {
@@ -165,7 +152,8 @@ fn Bench.end_pulse(edit self, take spent: Reservation, begun: TraceRow) -> Turn?
   claim if succeeds and is_joined { result is some(next) and next.stage is :pulsing(_, _) }
 
   row = @switch_off(spent.channel, begun)
-  next = @joined_to(row, :ran) else {
+  joined = @schedules[row.place.channel].joined_after(row.place)
+  (:ran, some(next)) = (row.outcome, joined) else {
     @ledger.release(take spent)
     return @end_step(row)
   }
@@ -214,7 +202,7 @@ fn Bench.end_wait(edit self, take ticket: Ticket, place: Place, waited: Duration
 
 // A pulse that isn't cut off lasts exactly its duration. A group's first step is skipped exactly at
 // the patience, and its others with no wait.
-spec fn is_exact(row: TraceRow, programs: [List<Step>], settings: Settings) -> Bool {
+spec fn is_exact(row: TraceRow, programs: [[Step]], settings: Settings) -> Bool {
   if row.outcome is :skipped {
     return row.waited == if is_in_mid_group(row.place, programs) { 0s } else { settings.patience }
   }
@@ -222,18 +210,18 @@ spec fn is_exact(row: TraceRow, programs: [List<Step>], settings: Settings) -> B
   row.outcome is not :ran or row.reading.end - row.reading.start == duration_of(row.place, programs)
 }
 
-spec fn is_in_mid_group(place: Place, programs: [List<Step>]) -> Bool {
+spec fn is_in_mid_group(place: Place, programs: [[Step]]) -> Bool {
   place.number > 1 and programs.get(place.channel)?.get(place.number - 1)?.joined == :yes
 }
 
-spec fn duration_of(place: Place, programs: [List<Step>]) -> Duration? {
+spec fn duration_of(place: Place, programs: [[Step]]) -> Duration? {
   steps = try programs.get(place.channel)
   step = try steps.get(place.number - 1)
   step.duration()
 }
 
 // The turn is due when its step should end, and only a group's first step asks or waits.
-spec fn is_on_time(turn: Turn, programs: [List<Step>], settings: Settings) -> Bool {
+spec fn is_on_time(turn: Turn, programs: [[Step]], settings: Settings) -> Bool {
   if turn.place.number < 1 { return false }
   match turn.stage {
     :pulsing(_, row) => row.outcome is :cut_off
@@ -250,11 +238,11 @@ spec fn is_on_time(turn: Turn, programs: [List<Step>], settings: Settings) -> Bo
 
 // Returns the channel's next turn, unless it has ended.
 fn Bench.take_turn(edit self, take turn: Turn) -> Turn? {
-  proved require @settings.patience >= 0s and is_on_time(turn, @programs, @settings)
+  proved require @settings.patience >= 0s and is_on_time(turn, @programs(), @settings)
   proved require @is_granted(turn) or @now == turn.due < end_of_clock
-  claim before Recorder.trace(row) { is_exact(row, old @programs, old @settings) }
+  claim before Recorder.trace(row) { is_exact(row, (old self).programs(), old @settings) }
   claim before Recorder.log(event) {
-    event.kind is not :waiting or not is_in_mid_group(event.place, old @programs)
+    event.kind is not :waiting or not is_in_mid_group(event.place, (old self).programs())
   }
 
   claim before Recorder.log(event) {
@@ -262,10 +250,10 @@ fn Bench.take_turn(edit self, take turn: Turn) -> Turn? {
   }
 
   claim if succeeds and result is some(next) {
-    next.due >= @now and is_on_time(next, @programs, @settings)
+    next.due >= @now and is_on_time(next, @programs(), @settings)
   }
 
-  claim @now == old @now and identical(@programs, old @programs) and @settings == old @settings
+  claim @now == old @now and identical(@schedules, old @schedules) and @settings == old @settings
   claim @ledger.limit == old @ledger.limit
 
   Turn { place, stage, .. } = take turn
@@ -319,8 +307,7 @@ pub fn run(programs: Programs, limit: Microamps, settings: Settings) -> Rehearse
   }
 
   var bench = Bench {
-    programs,
-    amounts: programs.map(steps => program.amounts_to_reserve(steps)),
+    schedules: programs.map(steps => Schedule.new(steps)),
     settings,
     ledger: Ledger.new(limit),
     rack: Rack.new(start),
@@ -328,17 +315,18 @@ pub fn run(programs: Programs, limit: Microamps, settings: Settings) -> Rehearse
   }
 
   var agenda = List<Turn>()
-  for channel in 0..programs.size {
+  for channel, schedule in bench.schedules {
     invariant every turn in agenda { turn.due == start and turn.stage is :asking }
 
-    if take bench.step_after(channel, 0) is some(turn) { agenda.push(take turn) }
+    if schedule.steps.is_empty() { continue }
+    agenda.push(Turn { place: schedule.place(channel, 0), due: start, stage: :asking })
   }
 
   var peak: Microamps = 0, ran_out_of_clock = false
   while tasks.yield_now() and bench.next_turn(agenda) is some((at, time)) {
-    invariant identical(bench.programs, programs[..]) and bench.settings == settings
+    invariant identical(bench.programs(), programs[..]) and bench.settings == settings
     invariant every turn in agenda { turn.due >= bench.now }
-    invariant every turn in agenda { is_on_time(turn, bench.programs, bench.settings) }
+    invariant every turn in agenda { is_on_time(turn, bench.programs(), bench.settings) }
     invariant every Recorder.log(event) returned _ { event.at <= bench.now }
 
     if time == end_of_clock {

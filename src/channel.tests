@@ -3,7 +3,10 @@ import cores
 import io
 import sim
 import ./cells { Cells, Rack }
-import ./program { Mark }
+import ./helpers {
+  Experiment, LowCutoff, PatienceTicks, crowded, drawn_at, exactly, joined, plain_need, reserved_at,
+  steps, tick,
+}
 import ./supply { Current, Ledger, Microamps }
 
 shared type FakeRecorder {
@@ -38,23 +41,6 @@ const limit = 1000
 with Supply = Ledger.new(limit),
   Cells = Rack.new(Clock.monotonic()),
   Recorder = FakeRecorder { start: Clock.monotonic() }
-
-fn steps(pairs: [(Int, Int)]) -> List<Step> {
-  pairs.map(((current, duration_ms)) => Step { current, duration_ms })
-}
-
-fn exactly(current: Current) -> Demand { Demand { current, amount: current.abs() } }
-
-// The largest current of a step and the rest of its group, found by looking ahead.
-fn demand_of(program: [Step], index: Int) -> Demand {
-  var end = index + 1
-  while program.get(end)?.joined == :yes { end += 1 }
-  amount = program[index..end].map(step => step.current.abs()).max() else panic("it has a step")
-  Demand { current: program[index].current, amount }
-}
-
-// Every step has the mark, which means nothing on the first.
-fn joined(program: [Step]) -> List<Step> { program.map(step => Step { ..step, joined: :yes }) }
 
 // Runs with no scheduling delays, so that the times are exact.
 fn run_exactly(programs: Programs, patience: Duration) -> List<Summary> {
@@ -234,29 +220,6 @@ test "a pulse that's stopped on its way to the cutoff isn't recorded as cut off"
   expect trace_of(0) == ["stopped 0-20"]
 }
 
-// These sizes make pulses compete, fill the supply exactly, exceed it and end at the same time.
-type Hundreds = Int where -11 <= it <= 11
-type Ticks = Int where 1 <= it <= 4
-type Plan = List<(Hundreds, Ticks, Mark?)> where it.size <= 3
-type PatienceTicks = Int where 0 <= it <= 8
-const tick_ms = 10
-
-fn programs_from(plans: [Plan; 8]) -> Programs {
-  plans.map(plan => plan.map(((hundreds, ticks, mark)) => {
-    Step { current: hundreds * 100, duration_ms: ticks * tick_ms, joined: mark }
-  }))
-}
-
-// Every channel has work, and together they want more than three times the supply. The second steps
-// are tried joined and not.
-fn crowded() -> Programs {
-  are_joined = each(false, true)
-  List.filled_by(8, channel => {
-    pair = steps([(100 * (channel + 1), 20), (-100 * (8 - channel), 10)])
-    if are_joined { joined(pair) } else { pair }
-  })
-}
-
 fn is_within_budget() -> Bool {
   channels = List.filled_by(8, channel => channel)
   0 <= Supply.reserved() <= limit
@@ -281,7 +244,8 @@ fn expect_full_record(channel: Channel, program: [Step], patience: Duration, sum
 
   for index, row in rows {
     step = program[index]
-    expect row.place == Place { channel, number: index + 1, demand: demand_of(program, index) }
+    demand = Demand { current: step.current, amount: plain_need(program, index) }
+    expect row.place == Place { channel, number: index + 1, demand }
     events = Recorder.events.filter(event => event.place == row.place)
     kinds = events.map(event => event.kind)
     if row.outcome is :ran {
@@ -303,26 +267,10 @@ fn expect_full_record(channel: Channel, program: [Step], patience: Duration, sum
   }
 }
 
-// What the traces say that the cells drew at this time, without asking the supply.
-fn drawn_at(time: MonotonicTime) -> Int {
-  Recorder.rows
-    .filter(row => row.reading.start <= time < row.reading.end)
-    .sum(row => row.reading.drawn.abs())
-}
-
-// What the traces and the programs say that the running steps had reserved at this time.
-fn reserved_at(time: MonotonicTime, programs: Programs) -> Int {
-  Recorder.rows
-    .filter(row => row.reading.start <= time < row.reading.end)
-    .sum(row => demand_of(programs[row.place.channel], row.place.number - 1).amount)
-}
-
 test "by the traces alone, the supply is never overdrawn and nobody waits for spare current" (
-  plans: [Plan; 8],
-  patience_ticks: PatienceTicks,
+  experiment: Experiment,
 ) {
-  programs = programs_from(plans)
-  patience = 1ms * patience_ticks * tick_ms
+  (programs, patience) = (experiment.programs(), experiment.patience())
   summaries = always(is_within_budget, () => run_exactly(programs, patience))
 
   expect_nothing_left()
@@ -330,11 +278,13 @@ test "by the traces alone, the supply is never overdrawn and nobody waits for sp
     expect_full_record(channel, program, patience, summaries[channel])
   }
 
-  for row in Recorder.rows {
-    expect drawn_at(row.reading.start) <= reserved_at(row.reading.start, programs) <= limit
+  rows = Recorder.rows
+  for row in rows {
+    start = row.reading.start
+    expect drawn_at(rows, start) <= reserved_at(rows, start, programs) <= limit
     expect row.waited <= patience
     for ago in 1..=row.waited.ms() {
-      expect reserved_at(row.reading.start - 1ms * ago, programs) + row.place.demand.amount > limit
+      expect reserved_at(rows, start - 1ms * ago, programs) + row.place.demand.amount > limit
     }
   }
 }
@@ -383,24 +333,20 @@ fn expect_plain_potentials(channel: Channel, cutoff: Millivolts?) {
   }
 }
 
-type LowCutoff = Int where 1 <= it <= 50
-
 test "each trace follows its own cell from step to step, and is cut off just at the cutoff" (
-  plans: [Plan; 8],
-  patience_ticks: PatienceTicks,
-  cutoff: LowCutoff?,
+  experiment: Experiment,
 ) {
   sim.set_max_delay(0ms)
-  _ = run_all(programs_from(plans), Settings { patience: 1ms * patience_ticks * tick_ms, cutoff })
-  for channel in 0..8 { expect_plain_potentials(channel, cutoff) }
+  _ = run_all(experiment.programs(), experiment.settings())
+  for channel in 0..8 { expect_plain_potentials(channel, experiment.cutoff) }
 }
 
 test "however late the channels wake, each ends at the step in which its cell passes the cutoff" (
-  plans: [Plan; 8],
+  experiment: Experiment,
   cutoff: LowCutoff,
 ) {
   summaries = simulate(only: [], () => {
-    run_all(programs_from(plans), Settings { patience: 1s, cutoff })
+    run_all(experiment.programs(), Settings { patience: 1s, cutoff })
   })
 
   for channel, summary in summaries {
@@ -426,8 +372,7 @@ test "a cell keeps its charge through a skip, and so reaches the cutoff sooner" 
 test "in any order of tasks, the budget holds and every step is recorded" (
   patience_ticks: PatienceTicks,
 ) {
-  programs = crowded()
-  patience = 1ms * patience_ticks * tick_ms
+  (programs, patience) = (crowded(), tick * patience_ticks)
   summaries = always(is_within_budget, () => {
     simulate(only: [], () => run_all(programs, Settings { patience }))
   })
@@ -440,11 +385,9 @@ test "in any order of tasks, the budget holds and every step is recorded" (
 }
 
 test "in any order of tasks, a step that's joined to a pulse runs, and never waits" (
-  plans: [Plan; 8],
-  patience_ticks: PatienceTicks,
+  experiment: Experiment,
 ) {
-  programs = programs_from(plans)
-  patience = 1ms * patience_ticks * tick_ms
+  (programs, patience) = (experiment.programs(), experiment.patience())
   _ = always(is_within_budget, () => {
     simulate(only: [], () => run_all(programs, Settings { patience }))
   })
@@ -453,7 +396,8 @@ test "in any order of tasks, a step that's joined to a pulse runs, and never wai
   for row in Recorder.rows {
     next = programs[row.place.channel].get(row.place.number) else continue
     if row.outcome is :ran and next.joined == :yes {
-      demand = demand_of(programs[row.place.channel], row.place.number)
+      amount = plain_need(programs[row.place.channel], row.place.number)
+      demand = Demand { current: next.current, amount }
       place = Place { ..row.place, number: row.place.number + 1, demand }
       expect Recorder.rows.any(later => later.place == place and later.outcome is :ran)
       expect not Recorder.events.any(event => event.place == place)
@@ -461,12 +405,8 @@ test "in any order of tasks, a step that's joined to a pulse runs, and never wai
   }
 }
 
-test "in any order of tasks, a group runs whole or is skipped whole" (
-  plans: [Plan; 8],
-  patience_ticks: PatienceTicks,
-) {
-  programs = programs_from(plans)
-  patience = 1ms * patience_ticks * tick_ms
+test "in any order of tasks, a group runs whole or is skipped whole" (experiment: Experiment) {
+  (programs, patience) = (experiment.programs(), experiment.patience())
   _ = simulate(only: [], () => run_all(programs, Settings { patience }))
 
   for channel, program in programs {
@@ -523,6 +463,13 @@ test "channels that are cut off leave nothing reserved, and the others finish" {
   }
 }
 
+// Takes a step's number, and returns that of its group's first step.
+fn first_of_group(program: [Step], number: Int) -> Int {
+  var first = number
+  while first > 1 and program[first - 1].joined == :yes { first -= 1 }
+  first
+}
+
 test "a run that's stopped at any time leaves nothing reserved, and skips nothing early" {
   programs = crowded()
   stop_after = 5ms * each(0..20)
@@ -535,8 +482,8 @@ test "a run that's stopped at any time leaves nothing reserved, and skips nothin
 
   expect_nothing_left()
   for row in Recorder.rows.filter(row => row.outcome is :skipped) {
-    is_joined = programs[row.place.channel][row.place.number - 1].joined == :yes
-    number = if is_joined { 1 } else { row.place.number }
+    // Only a group's first step waits out the patience, and the rest are skipped with it.
+    number = first_of_group(programs[row.place.channel], row.place.number)
     expect Recorder.rows.any(first => {
       first.place.channel == row.place.channel
         and first.place.number == number

@@ -1,6 +1,4 @@
-fn steps(pairs: [(Int, Int)]) -> List<Step> {
-  pairs.map(((current, duration_ms)) => Step { current, duration_ms })
-}
+import ./helpers { steps }
 
 const patient = Settings { patience: 1h }
 const most = Int.max_value()

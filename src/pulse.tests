@@ -1,13 +1,13 @@
 import sim
 import tasks
 import ./cells { Rack }
+import ./helpers { exactly }
 import ./supply { Ledger }
 
 with Supply = Ledger.new(1000), Cells = Rack.new(Clock.monotonic())
 
 fn reserve(current: Current) -> Reservation {
-  Supply.try_reserve(2, Demand { current, amount: current.abs() })
-    else panic("the test expected this to fit")
+  Supply.try_reserve(2, exactly(current)) else panic("the test expected this to fit")
 }
 
 fn spend_and_release(current: Current, duration: Duration) -> Pulse {

@@ -1,6 +1,6 @@
 import io
 import ./forecast
-import ./program { Mark }
+import ./helpers { Experiment, crowded, drawn_at, joined, plain_need, reserved_at, steps }
 
 const stop = tasks.Notify.new()
 
@@ -36,13 +36,6 @@ Notebook is Recorder {
 }
 
 with Recorder = Notebook {}
-
-fn steps(pairs: [(Int, Int)]) -> List<Step> {
-  pairs.map(((current, duration_ms)) => Step { current, duration_ms })
-}
-
-// Every step has the mark, which means nothing on the first.
-fn joined(program: [Step]) -> List<Step> { program.map(step => Step { ..step, joined: :yes }) }
 
 fn trace_of(channel: Channel) -> List<Text> {
   Recorder.rows.filter(row => row.place.channel == channel).map(row => {
@@ -174,15 +167,6 @@ test "a wait that's granted may have any patience" {
   expect rehearsed.summaries == List.filled(2, Summary { ran: 2 })
 }
 
-// Every channel waits, and there are grants and cutoffs. The second steps are tried joined and not.
-fn crowded() -> Programs {
-  are_joined = each(false, true)
-  List.filled_by(8, channel => {
-    pair = steps([(100 * (channel + 1), 20), (-100 * (8 - channel), 10)])
-    if are_joined { joined(pair) } else { pair }
-  })
-}
-
 test "a failed write ends only its channel, which gives back all of its current" {
   patience = each(15ms, 1h)
   Recorder.failing_write = each(0..24)
@@ -243,13 +227,6 @@ type PlainChannel {
 }
 
 fn PlainChannel.current(self) -> Int { @steps[@done].current }
-
-// The largest current, by size, of a step and the rest of its group.
-fn plain_need(steps: [Step], index: Int) -> Int {
-  var end = index + 1
-  while steps.get(end)?.joined == :yes { end += 1 }
-  steps[index..end].map(step => step.current.abs()).max() else panic("a group has a step")
-}
 
 fn PlainChannel.need(self) -> Int { plain_need(@steps, @done) }
 
@@ -383,25 +360,6 @@ fn plain_run(programs: Programs, limit: Int, settings: Settings) -> PlainRun {
   plain
 }
 
-// These sizes make pulses compete, fill the supply exactly, exceed it and end at the same time. The
-// cutoffs stop some pulses partway, and keep others from beginning.
-type Hundreds = Int where -11 <= it <= 11
-type Ticks = Int where 1 <= it <= 4
-type Plan = List<(Hundreds, Ticks, Mark?)> where it.size <= 5
-type PatienceTicks = Int where 0 <= it <= 8
-type LowCutoff = Int where 1 <= it <= 50
-data Experiment { plans: [Plan; 8], patience: PatienceTicks, cutoff: LowCutoff? }
-
-fn Experiment.programs(self) -> Programs {
-  @plans.map(plan => plan.map(((hundreds, ticks, mark)) => {
-    Step { current: hundreds * 100, duration_ms: ticks * 10, joined: mark }
-  }))
-}
-
-fn Experiment.settings(self) -> Settings {
-  Settings { patience: 10ms * @patience, cutoff: @cutoff }
-}
-
 fn micros(time: MonotonicTime) -> Int { (time - start).micros() }
 
 test "the traces and the log agree with a plain model" (experiment: Experiment) {
@@ -451,20 +409,6 @@ test "no step waits at the limit for no waits, and some step does at 1 µA less"
   }
 }
 
-// What the traces say that the cells drew at this time.
-fn drawn_at(time: MonotonicTime) -> Int {
-  Recorder.rows
-    .filter(row => row.reading.start <= time < row.reading.end)
-    .sum(row => row.reading.drawn.abs())
-}
-
-// What the traces and the programs say that the running steps had reserved at this time.
-fn reserved_at(time: MonotonicTime, programs: Programs) -> Int {
-  Recorder.rows
-    .filter(row => row.reading.start <= time < row.reading.end)
-    .sum(row => plain_need(programs[row.place.channel], row.place.number - 1))
-}
-
 test "by the traces alone, no supply or cell is overdriven, and nobody waits for spare current" (
   experiment: Experiment,
 ) {
@@ -472,9 +416,10 @@ test "by the traces alone, no supply or cell is overdriven, and nobody waits for
   _ = run(programs, 1000, settings)
 
   expect Recorder.events.map(event => event.at).is_sorted()
-  for row in Recorder.rows {
+  rows = Recorder.rows
+  for row in rows {
     reading = row.reading
-    expect drawn_at(reading.start) <= reserved_at(reading.start, programs) <= 1000
+    expect drawn_at(rows, reading.start) <= reserved_at(rows, reading.start, programs) <= 1000
     expect row.waited <= settings.patience
     if row.place.number > 1 and programs[row.place.channel][row.place.number - 1].joined == :yes {
       expect row.waited == 0s
@@ -489,8 +434,8 @@ test "by the traces alone, no supply or cell is overdriven, and nobody waits for
     // The reserved current only falls when a pulse ends.
     need = plain_need(programs[row.place.channel], row.place.number - 1)
     asked_at = reading.start - row.waited
-    for time in Recorder.rows.map(other => other.reading.end) + [asked_at] {
-      if asked_at <= time < reading.start { expect reserved_at(time, programs) + need > 1000 }
+    for time in rows.map(other => other.reading.end) + [asked_at] {
+      if asked_at <= time < reading.start { expect reserved_at(rows, time, programs) + need > 1000 }
     }
   }
 }

@@ -1,11 +1,7 @@
-test "a schedule gives each step's place and duration, and what follows it" {
-  steps = [
-    Step { current: 100, duration_ms: 5, joined: :yes },
-    Step { current: -900, duration_ms: 7, joined: :yes },
-    Step { current: 50, duration_ms: 9 },
-  ]
+import ./helpers { joined, steps }
 
-  schedule = Schedule.new(steps)
+test "a schedule gives each step's place and duration, and what follows it" {
+  schedule = Schedule.new(joined(steps([(100, 5), (-900, 7)])) + steps([(50, 9)]))
   places = [
     Place { channel: 4, number: 1, demand: Demand { current: 100, amount: 900 } },
     Place { channel: 4, number: 2, demand: Demand { current: -900, amount: 900 } },

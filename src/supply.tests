@@ -1,4 +1,4 @@
-fn exactly(current: Current) -> Demand { Demand { current, amount: current.abs() } }
+import ./helpers { exactly }
 
 fn Ledger.reserve(edit self, channel: Channel, current: Current) -> Reservation {
   @try_reserve(channel, exactly(current)) else panic("the test expected this to fit")

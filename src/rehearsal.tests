@@ -1,6 +1,7 @@
 import io
 import ./forecast
 import ./helpers { Experiment, crowded, drawn_at, joined, plain_need, reserved_at, steps }
+import ./plain_rehearsal { plain_run }
 
 const stop = tasks.Notify.new()
 
@@ -207,157 +208,6 @@ test "a stop at any point is recorded by each channel that hasn't ended" {
       expect stops == 0 and rows.size == 2
     }
   }
-}
-
-// The tickets' rules, followed word for word, with no Ledger, Rack or agenda. Times are in µs.
-type PlainState = asking | waiting | pulsing | ended
-
-type PlainChannel {
-  steps: List<Step>,
-  done: Int = 0,
-  state: PlainState,
-  due: Int = 0,
-  asked_at: Int = 0,
-  began_at: Int = 0,
-  layer_mv: F64 = 0.0,
-  layer_at: Int = 0,
-  waited: Int = 0,
-  picocoulombs: Int = 0,
-  rows: List<Text> = [],
-}
-
-fn PlainChannel.current(self) -> Int { @steps[@done].current }
-
-fn PlainChannel.need(self) -> Int { plain_need(@steps, @done) }
-
-fn plain_layer_mv(from: F64, current: Int, micros: Int) -> F64 {
-  left = (-F64(micros) / 100_000.0).exp()
-  from * left + F64(current) / 10.0 * (1.0 - left)
-}
-
-fn PlainChannel.pass(edit self, current: Int, now: Int) {
-  @layer_mv = plain_layer_mv(@layer_mv, current, now - @layer_at)
-  @layer_at = now
-}
-
-fn PlainChannel.is_past(self, cutoff: Int?, micros: Int) -> Bool {
-  mv = F64(@current()) / 100.0 + plain_layer_mv(@layer_mv, @current(), micros)
-  cutoff is some(edge) and mv.abs() > F64(edge)
-}
-
-fn PlainChannel.begin(edit self, now: Int, cutoff: Int?) {
-  @pass(0, now)
-  var length = 0
-  if not @is_past(cutoff, 0) {
-    for stride in [1000, 30, 1] {
-      while length < @steps[@done].duration_ms * 1000 and not @is_past(cutoff, length + stride) {
-        length += stride
-      }
-    }
-  }
-
-  @state = :pulsing
-  @began_at = now
-  @due = now + length
-}
-
-fn PlainChannel.record(edit self, outcome: Str, drawn: Int) {
-  waited = @began_at - @asked_at
-  @rows.push("{@done + 1} {outcome} {drawn} {waited} {@began_at} {@due}")
-  @waited += waited
-  @picocoulombs += drawn * (@due - @began_at)
-  @done += 1
-  @state = if outcome == "cut_off" or @done == @steps.size { :ended } else { :asking }
-}
-
-type PlainRun { channels: List<PlainChannel>, log: List<Text> = [], peak: Int = 0 }
-
-fn PlainRun.total(self) -> Int {
-  @channels.sum(each => if each.state is :pulsing { each.need() } else { 0 })
-}
-
-fn PlainRun.note(edit self, now: Int, channel: Int, step: Int, event: Str) {
-  @log.push("{now} {channel} {step} {event} {@total()}")
-}
-
-fn PlainRun.first_due(self, now: Int) -> Int? {
-  for state in [PlainState.pulsing, :waiting, :asking] {
-    found = @channels.find_where(each => each.state == state and each.due == now)
-    if found is not none { return found }
-  }
-
-  none
-}
-
-fn plain_run(programs: Programs, limit: Int, settings: Settings) -> PlainRun {
-  var plain = PlainRun {
-    channels: programs.map(steps => {
-      PlainChannel { steps, state: if steps.is_empty() { :ended } else { :asking } }
-    }),
-  }
-
-  var line = List<Int>()
-  while plain.channels.filter(each => each.state is not :ended).map(each => each.due).min()
-      is some(now) {
-    at = plain.first_due(now) else panic("something is due at the earliest time")
-    step = plain.channels[at].done + 1
-    current = plain.channels[at].current()
-
-    if plain.channels[at].state is :pulsing {
-      length = now - plain.channels[at].began_at
-      is_whole = length == programs[at][step - 1].duration_ms * 1000
-      plain.channels[at].pass(current, now)
-      plain.channels[at].record(
-        if is_whole { "ran" } else { "cut_off" },
-        if length > 0 { current } else { 0 },
-      )
-
-      // A joined step never waits, and begins before the waiting requests are served.
-      if is_whole and programs[at].get(step)?.joined == :yes {
-        plain.channels[at].asked_at = now
-        plain.channels[at].begin(now, settings.cutoff)
-      }
-
-      var granted = List<Int>()
-      for other in line {
-        if plain.total() + plain.channels[other].need() <= limit {
-          plain.channels[other].begin(now, settings.cutoff)
-          granted.push(other)
-        }
-      }
-
-      line.retain(other => not granted.has(other))
-      if not is_whole { plain.note(now, at, step, "cut_off") }
-      for other in granted {
-        plain.note(now, other, plain.channels[other].done + 1, "granted")
-      }
-    } else if plain.channels[at].state is :waiting {
-      line.retain(other => other != at)
-      plain.channels[at].began_at = now
-      plain.channels[at].record("skipped", 0)
-      plain.note(now, at, step, "skipped")
-
-      // The rest of the group is skipped as part of this, with no wait.
-      while programs[at].get(plain.channels[at].done)?.joined == :yes {
-        plain.channels[at].asked_at = now
-        plain.channels[at].record("skipped", 0)
-        plain.note(now, at, plain.channels[at].done, "skipped")
-      }
-    } else if plain.total() + plain.channels[at].need() <= limit {
-      plain.channels[at].asked_at = now
-      plain.channels[at].begin(now, settings.cutoff)
-    } else {
-      line.push(at)
-      plain.channels[at].asked_at = now
-      plain.channels[at].state = :waiting
-      plain.channels[at].due = now + settings.patience.micros()
-      plain.note(now, at, step, "waiting")
-    }
-
-    plain.peak = max(plain.peak, plain.total())
-  }
-
-  plain
 }
 
 fn micros(time: MonotonicTime) -> Int { (time - start).micros() }

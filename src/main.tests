@@ -14,6 +14,15 @@ const files: List<(Str, [u8])> = [
 
 fn with_tool(scene: fn()) { scenarios.run(main, autostart: false, files: files, scene) }
 
+// In these two, a space separates the rows.
+fn write_program(name: Str, rows: Str) {
+  write_file(name, "current_ua,duration_ms\n" + rows.replace(" ", "\n"))
+}
+
+fn write_marked_program(name: Str, rows: Str) {
+  write_file(name, "current_ua,duration_ms,joined\n" + rows.replace(" ", "\n"))
+}
+
 // Returns the chosen cells of each row after the header.
 fn columns(path: Str, chosen: [Int]) -> List<Text> {
   text = read_file(path) else panic("the run should have written this")
@@ -25,15 +34,21 @@ fn columns(path: Str, chosen: [Int]) -> List<Text> {
 
 fn log_events() -> List<Text> { columns("out/log.csv", [1, 2, 3, 4, 6]) }
 
+// The command printed these lines and no error.
+fn exited(exit_code: Int, lines: [Str]) -> CommandResult {
+  CommandResult { exit_code, stdout: lines.join("\n") + "\n" }
+}
+
 fn refused(message: Str) -> CommandResult {
   CommandResult { exit_code: 2, stderr: "current-budget: {message}\n" }
 }
 
 test "a pulse that can't get headroom in time is skipped and logged" with scenarios {
   with_tool(() => {
-    expect run_command("--limit 1000 --out out long.csv short.csv") == CommandResult {
-      stdout: "channel 1: 1 ran, 0 skipped, finished\nchannel 2: 2 ran, 1 skipped, finished\n",
-    }
+    expect run_command("--limit 1000 --out out long.csv short.csv") == exited(0, [
+      "channel 1: 1 ran, 0 skipped, finished",
+      "channel 2: 2 ran, 1 skipped, finished",
+    ])
 
     expect log_events() == ["2 2 waiting -500 600", "2 2 skipped -500 600"]
     expect columns("out/channel-1.csv", [0, 1, 2, 3, 7, 8]) == ["1 ran 600 600 6.000 66.000"]
@@ -95,10 +110,10 @@ test "the log and the trace say how long a granted pulse waited" with scenarios 
 
 test "a channel that's cut off ends alone, and the exit code says so" with scenarios {
   with_tool(() => {
-    expect run_command("--limit 1000 --cutoff 60 --out out long.csv short.csv") == CommandResult {
-      exit_code: 1,
-      stdout: "channel 1: 0 ran, 0 skipped, cut off\nchannel 2: 3 ran, 0 skipped, finished\n",
-    }
+    expect run_command("--limit 1000 --cutoff 60 --out out long.csv short.csv") == exited(1, [
+      "channel 1: 0 ran, 0 skipped, cut off",
+      "channel 2: 3 ran, 0 skipped, finished",
+    ])
 
     expect log_events() == ["1 1 cut_off 600 0"]
   })
@@ -255,19 +270,12 @@ test "whatever fails, a run that exits with 0 has written everything" with scena
   })
 }
 
-fn write_program(name: Str, rows: Str) {
-  write_file(name, "current_ua,duration_ms\n" + rows.replace(" ", "\n"))
-}
-
 test "an overnight run is rehearsed without waiting" with scenarios {
   with_tool(() => {
     write_program("a.csv", "600,1800000 0,7200000 600,1800000 0,7200000")
     write_program("b.csv", "-700,1800000 0,7200000 -700,1800000 0,7200000")
     write_program("c.csv", "300,14400000")
-    command = "--rehearse --limit 1000 --patience 1h a.csv b.csv c.csv"
-    result = run_command(command)
-    expect result.exit_code == 0 and result.stderr == ""
-    expect result.stdout.lines() == [
+    expect run_command("--rehearse --limit 1000 --patience 1h a.csv b.csv c.csv") == exited(0, [
       "channel 1: 4 ran, 0 skipped, finished",
       "channel 2: 4 ran, 0 skipped, finished",
       "channel 3: 1 ran, 0 skipped, finished",
@@ -275,7 +283,7 @@ test "an overnight run is rehearsed without waiting" with scenarios {
       "channel 2: ended 19800000.000 ms, waited 1800000.000 ms, charge -2520000000 nC, planned -2520000000 nC",
       "channel 3: ended 14400000.000 ms, waited 0.000 ms, charge 4320000000 nC, planned 4320000000 nC",
       "supply: peak 1000 uA, no waits from 1600 uA",
-    ]
+    ])
   })
 }
 
@@ -283,16 +291,13 @@ test "a rehearsal shows a skip that took half of a balanced pair" with scenarios
   with_tool(() => {
     write_program("a.csv", "800,100")
     write_program("b.csv", "500,20 -500,20")
-    command = "--rehearse --limit 1000 --patience 99ms a.csv b.csv"
-    result = run_command(command)
-    expect result.exit_code == 0 and result.stderr == ""
-    expect result.stdout.lines() == [
+    expect run_command("--rehearse --limit 1000 --patience 99ms a.csv b.csv") == exited(0, [
       "channel 1: 1 ran, 0 skipped, finished",
       "channel 2: 1 ran, 1 skipped, finished",
       "channel 1: ended 100.000 ms, waited 0.000 ms, charge 80000 nC, planned 80000 nC",
       "channel 2: ended 120.000 ms, waited 100.000 ms, charge -10000 nC, planned 0 nC",
       "supply: peak 800 uA, no waits from 1300 uA",
-    ]
+    ])
   })
 }
 
@@ -301,15 +306,13 @@ test "a rehearsal with --out writes the usual files, and a second one is refused
     write_program("a.csv", "800,100")
     write_program("b.csv", "500,20 -500,20")
     command = "--rehearse --limit 1000 --patience 100ms --out results a.csv b.csv"
-    result = run_command(command)
-    expect result.exit_code == 0 and result.stderr == ""
-    expect result.stdout.lines() == [
+    expect run_command(command) == exited(0, [
       "channel 1: 1 ran, 0 skipped, finished",
       "channel 2: 2 ran, 0 skipped, finished",
       "channel 1: ended 100.000 ms, waited 0.000 ms, charge 80000 nC, planned 80000 nC",
       "channel 2: ended 140.000 ms, waited 100.000 ms, charge 0 nC, planned 0 nC",
       "supply: peak 800 uA, no waits from 1300 uA",
-    ]
+    ])
 
     expect run_command(command) == refused("results: isn't empty")
     expect read_file("results/log.csv") == """
@@ -334,20 +337,18 @@ test "in a rehearsal, a small pulse can take current that a large one was about 
     write_program("b.csv", "500,100")
     write_program("c.csv", "1000,50")
     write_program("d.csv", "0,10 400,200")
-    command = "--rehearse --limit 1000 --patience 250ms a.csv b.csv c.csv d.csv"
-    result = run_command(command)
-    expect result.exit_code == 0 and result.stderr == ""
-    expect result.stdout.lines() == [
-      "channel 1: 1 ran, 0 skipped, finished",
-      "channel 2: 1 ran, 0 skipped, finished",
-      "channel 3: 0 ran, 1 skipped, finished",
-      "channel 4: 2 ran, 0 skipped, finished",
-      "channel 1: ended 100.000 ms, waited 0.000 ms, charge 50000 nC, planned 50000 nC",
-      "channel 2: ended 100.000 ms, waited 0.000 ms, charge 50000 nC, planned 50000 nC",
-      "channel 3: ended 250.000 ms, waited 250.000 ms, charge 0 nC, planned 50000 nC",
-      "channel 4: ended 300.000 ms, waited 90.000 ms, charge 80000 nC, planned 80000 nC",
-      "supply: peak 1000 uA, no waits from 2400 uA",
-    ]
+    expect run_command("--rehearse --limit 1000 --patience 250ms a.csv b.csv c.csv d.csv")
+      == exited(0, [
+        "channel 1: 1 ran, 0 skipped, finished",
+        "channel 2: 1 ran, 0 skipped, finished",
+        "channel 3: 0 ran, 1 skipped, finished",
+        "channel 4: 2 ran, 0 skipped, finished",
+        "channel 1: ended 100.000 ms, waited 0.000 ms, charge 50000 nC, planned 50000 nC",
+        "channel 2: ended 100.000 ms, waited 0.000 ms, charge 50000 nC, planned 50000 nC",
+        "channel 3: ended 250.000 ms, waited 250.000 ms, charge 0 nC, planned 50000 nC",
+        "channel 4: ended 300.000 ms, waited 90.000 ms, charge 80000 nC, planned 80000 nC",
+        "supply: peak 1000 uA, no waits from 2400 uA",
+      ])
   })
 }
 
@@ -356,10 +357,7 @@ test "a rehearsal counts waits of no length, and reports an empty program" with 
     write_program("a.csv", "300,10 700,10")
     write_program("b.csv", "-700,10 1001,5 -400,5 -300,10")
     write_program("c.csv", "")
-    command = "--rehearse --limit 1000 --patience 0s a.csv b.csv c.csv"
-    result = run_command(command)
-    expect result.exit_code == 0 and result.stderr == ""
-    expect result.stdout.lines() == [
+    expect run_command("--rehearse --limit 1000 --patience 0s a.csv b.csv c.csv") == exited(0, [
       "channel 1: 2 ran, 0 skipped, finished",
       "channel 2: 2 ran, 2 skipped, finished",
       "channel 3: 0 ran, 0 skipped, finished",
@@ -367,7 +365,7 @@ test "a rehearsal counts waits of no length, and reports an empty program" with 
       "channel 2: ended 20.000 ms, waited 0.000 ms, charge -10000 nC, planned -6995 nC",
       "channel 3: ended 0.000 ms, waited 0.000 ms, charge 0 nC, planned 0 nC",
       "supply: peak 1000 uA, no waits from 1701 uA",
-    ]
+    ])
   })
 }
 
@@ -375,16 +373,13 @@ test "a rehearsal cuts a pulse off to the microsecond" with scenarios {
   with_tool(() => {
     write_program("a.csv", "50000,1000 100,10")
     write_program("b.csv", "-20000,300")
-    command = "--rehearse --limit 60000 --cutoff 4200 a.csv b.csv"
-    result = run_command(command)
-    expect result.exit_code == 1 and result.stderr == ""
-    expect result.stdout.lines() == [
+    expect run_command("--rehearse --limit 60000 --cutoff 4200 a.csv b.csv") == exited(1, [
       "channel 1: 0 ran, 0 skipped, cut off",
       "channel 2: 1 ran, 0 skipped, finished",
       "channel 1: ended 134.707 ms, waited 0.000 ms, charge 6735350 nC, planned 50001000 nC",
       "channel 2: ended 434.707 ms, waited 134.707 ms, charge -6000000 nC, planned -6000000 nC",
       "supply: peak 50000 uA, no waits from 70000 uA",
-    ]
+    ])
   })
 }
 
@@ -461,23 +456,17 @@ test "a rehearsal gives the same bytes whenever it's run, and however late it wa
   })
 }
 
-fn write_marked_program(name: Str, rows: Str) {
-  write_file(name, "current_ua,duration_ms,joined\n" + rows.replace(" ", "\n"))
-}
-
 test "a joined pair keeps its current between its halves" with scenarios {
   with_tool(() => {
     write_marked_program("a.csv", "600,20, -600,20,yes")
     write_program("b.csv", "700,100")
-    result = run_command("--rehearse --limit 1000 --patience 50ms a.csv b.csv")
-    expect result.exit_code == 0 and result.stderr == ""
-    expect result.stdout.lines() == [
+    expect run_command("--rehearse --limit 1000 --patience 50ms a.csv b.csv") == exited(0, [
       "channel 1: 2 ran, 0 skipped, finished",
       "channel 2: 1 ran, 0 skipped, finished",
       "channel 1: ended 40.000 ms, waited 0.000 ms, charge 0 nC, planned 0 nC",
       "channel 2: ended 140.000 ms, waited 40.000 ms, charge 70000 nC, planned 70000 nC",
       "supply: peak 700 uA, no waits from 1300 uA",
-    ]
+    ])
   })
 }
 
@@ -489,9 +478,7 @@ test "what a joined step doesn't need goes at once to the requests that fit" wit
     )
     write_program("b.csv", "700,20")
     write_program("c.csv", "900,10")
-    result = run_command("--rehearse --limit 1000 --patience 100ms a.csv b.csv c.csv")
-    expect result.exit_code == 0 and result.stderr == ""
-    expect result.stdout.lines() == [
+    expect run_command("--rehearse --limit 1000 --patience 100ms a.csv b.csv c.csv") == exited(0, [
       "channel 1: 2 ran, 0 skipped, finished",
       "channel 2: 1 ran, 0 skipped, finished",
       "channel 3: 1 ran, 0 skipped, finished",
@@ -499,7 +486,7 @@ test "what a joined step doesn't need goes at once to the requests that fit" wit
       "channel 2: ended 30.000 ms, waited 10.000 ms, charge 14000 nC, planned 14000 nC",
       "channel 3: ended 60.000 ms, waited 50.000 ms, charge 9000 nC, planned 9000 nC",
       "supply: peak 900 uA, no waits from 2400 uA",
-    ]
+    ])
   })
 }
 
@@ -507,15 +494,13 @@ test "any number of steps can be joined, even until another channel skips" with 
   with_tool(() => {
     write_marked_program("a.csv", "600,10, -600,10,yes 600,10,yes -600,10,yes 0,10,yes")
     write_marked_program("b.csv", "500,5, -500,5,no")
-    result = run_command("--rehearse --limit 1000 --patience 25ms a.csv b.csv")
-    expect result.exit_code == 0 and result.stderr == ""
-    expect result.stdout.lines() == [
+    expect run_command("--rehearse --limit 1000 --patience 25ms a.csv b.csv") == exited(0, [
       "channel 1: 5 ran, 0 skipped, finished",
       "channel 2: 1 ran, 1 skipped, finished",
       "channel 1: ended 50.000 ms, waited 0.000 ms, charge 0 nC, planned 0 nC",
       "channel 2: ended 45.000 ms, waited 40.000 ms, charge -2500 nC, planned 0 nC",
       "supply: peak 600 uA, no waits from 1100 uA",
-    ]
+    ])
   })
 }
 
@@ -524,9 +509,7 @@ test "the mark means nothing on a first step, whose skip takes its group with it
     write_program("a.csv", "800,100")
     write_marked_program("b.csv", "500,20,yes -500,20,yes 500,20,yes")
     write_program("c.csv", "0,70 600,10")
-    result = run_command("--rehearse --limit 1000 --patience 60ms a.csv b.csv c.csv")
-    expect result.exit_code == 0 and result.stderr == ""
-    expect result.stdout.lines() == [
+    expect run_command("--rehearse --limit 1000 --patience 60ms a.csv b.csv c.csv") == exited(0, [
       "channel 1: 1 ran, 0 skipped, finished",
       "channel 2: 0 ran, 3 skipped, finished",
       "channel 3: 2 ran, 0 skipped, finished",
@@ -534,7 +517,7 @@ test "the mark means nothing on a first step, whose skip takes its group with it
       "channel 2: ended 60.000 ms, waited 60.000 ms, charge 0 nC, planned 10000 nC",
       "channel 3: ended 110.000 ms, waited 30.000 ms, charge 6000 nC, planned 6000 nC",
       "supply: peak 800 uA, no waits from 1400 uA",
-    ]
+    ])
   })
 }
 
@@ -542,15 +525,13 @@ test "a joined step may be larger than the one before it" with scenarios {
   with_tool(() => {
     write_marked_program("a.csv", "300,30, -900,10,yes")
     write_program("b.csv", "800,20")
-    result = run_command("--rehearse --limit 1000 --patience 100ms a.csv b.csv")
-    expect result.exit_code == 0 and result.stderr == ""
-    expect result.stdout.lines() == [
+    expect run_command("--rehearse --limit 1000 --patience 100ms a.csv b.csv") == exited(0, [
       "channel 1: 2 ran, 0 skipped, finished",
       "channel 2: 1 ran, 0 skipped, finished",
       "channel 1: ended 40.000 ms, waited 0.000 ms, charge 0 nC, planned 0 nC",
       "channel 2: ended 60.000 ms, waited 40.000 ms, charge 16000 nC, planned 16000 nC",
       "supply: peak 900 uA, no waits from 1700 uA",
-    ]
+    ])
   })
 }
 
@@ -558,15 +539,14 @@ test "a joined step can be cut off, and then the next doesn't run" with scenario
   with_tool(() => {
     write_marked_program("a.csv", "500,10, 500,1000,yes -500,10,yes")
     write_program("b.csv", "700,10")
-    result = run_command("--rehearse --limit 1000 --patience 200ms --cutoff 40 a.csv b.csv")
-    expect result.exit_code == 1 and result.stderr == ""
-    expect result.stdout.lines() == [
-      "channel 1: 1 ran, 0 skipped, cut off",
-      "channel 2: 1 ran, 0 skipped, finished",
-      "channel 1: ended 120.397 ms, waited 0.000 ms, charge 60198 nC, planned 500000 nC",
-      "channel 2: ended 130.397 ms, waited 120.397 ms, charge 7000 nC, planned 7000 nC",
-      "supply: peak 700 uA, no waits from 1200 uA",
-    ]
+    expect run_command("--rehearse --limit 1000 --patience 200ms --cutoff 40 a.csv b.csv")
+      == exited(1, [
+        "channel 1: 1 ran, 0 skipped, cut off",
+        "channel 2: 1 ran, 0 skipped, finished",
+        "channel 1: ended 120.397 ms, waited 0.000 ms, charge 60198 nC, planned 500000 nC",
+        "channel 2: ended 130.397 ms, waited 120.397 ms, charge 7000 nC, planned 7000 nC",
+        "supply: peak 700 uA, no waits from 1200 uA",
+      ])
   })
 }
 
@@ -582,9 +562,10 @@ test "a real run joins steps too" with scenarios {
   with_tool(() => {
     write_marked_program("a.csv", "600,400, -600,400,yes")
     write_program("b.csv", "0,200 700,1800")
-    expect run_command("--limit 1000 --patience 1200ms --out out a.csv b.csv") == CommandResult {
-      stdout: "channel 1: 2 ran, 0 skipped, finished\nchannel 2: 2 ran, 0 skipped, finished\n",
-    }
+    expect run_command("--limit 1000 --patience 1200ms --out out a.csv b.csv") == exited(0, [
+      "channel 1: 2 ran, 0 skipped, finished",
+      "channel 2: 2 ran, 0 skipped, finished",
+    ])
 
     expect log_events() == ["2 2 waiting 700 600", "2 2 granted 700 700"]
     expect columns("out/channel-1.csv", [0, 1, 3, 4]) == ["1 ran 600 0.000", "2 ran -600 0.000"]
@@ -632,15 +613,13 @@ test "a rest between two halves keeps their current" with scenarios {
   with_tool(() => {
     write_marked_program("a.csv", "600,20, 0,5,yes -600,20,yes")
     write_program("b.csv", "700,100")
-    result = run_command("--rehearse --limit 1000 --patience 50ms a.csv b.csv")
-    expect result.exit_code == 0 and result.stderr == ""
-    expect result.stdout.lines() == [
+    expect run_command("--rehearse --limit 1000 --patience 50ms a.csv b.csv") == exited(0, [
       "channel 1: 3 ran, 0 skipped, finished",
       "channel 2: 1 ran, 0 skipped, finished",
       "channel 1: ended 45.000 ms, waited 0.000 ms, charge 0 nC, planned 0 nC",
       "channel 2: ended 145.000 ms, waited 45.000 ms, charge 70000 nC, planned 70000 nC",
       "supply: peak 700 uA, no waits from 1300 uA",
-    ]
+    ])
   })
 }
 
@@ -649,9 +628,7 @@ test "a group holds its largest current from its start" with scenarios {
     write_marked_program("a.csv", "300,30, -900,10,yes")
     write_program("b.csv", "700,30")
     write_program("c.csv", "800,100")
-    result = run_command("--rehearse --limit 1000 --patience 50ms a.csv b.csv c.csv")
-    expect result.exit_code == 0 and result.stderr == ""
-    expect result.stdout.lines() == [
+    expect run_command("--rehearse --limit 1000 --patience 50ms a.csv b.csv c.csv") == exited(0, [
       "channel 1: 2 ran, 0 skipped, finished",
       "channel 2: 1 ran, 0 skipped, finished",
       "channel 3: 0 ran, 1 skipped, finished",
@@ -659,7 +636,7 @@ test "a group holds its largest current from its start" with scenarios {
       "channel 2: ended 70.000 ms, waited 40.000 ms, charge 21000 nC, planned 21000 nC",
       "channel 3: ended 50.000 ms, waited 50.000 ms, charge 0 nC, planned 80000 nC",
       "supply: peak 900 uA, no waits from 2400 uA",
-    ]
+    ])
   })
 }
 
@@ -676,15 +653,13 @@ test "a group gives up its current as it needs less, and other headings are igno
         """,
     )
     write_file("b.csv", "current_ua,duration_ms,join\n700,10,\n900,10,yes\n")
-    result = run_command("--rehearse --limit 1000 --patience 50ms a.csv b.csv")
-    expect result.exit_code == 0 and result.stderr == ""
-    expect result.stdout.lines() == [
+    expect run_command("--rehearse --limit 1000 --patience 50ms a.csv b.csv") == exited(0, [
       "channel 1: 3 ran, 0 skipped, finished",
       "channel 2: 2 ran, 0 skipped, finished",
       "channel 1: ended 60.000 ms, waited 0.000 ms, charge 0 nC, planned 0 nC",
       "channel 2: ended 70.000 ms, waited 50.000 ms, charge 16000 nC, planned 16000 nC",
       "supply: peak 950 uA, no waits from 1700 uA",
-    ]
+    ])
   })
 }
 
@@ -692,15 +667,14 @@ test "a cutoff frees all that its group held" with scenarios {
   with_tool(() => {
     write_marked_program("a.csv", "60000,20, 70000,1000,yes -90000,10,yes")
     write_program("b.csv", "20000,10")
-    result = run_command("--rehearse --limit 100000 --patience 1s --cutoff 6000 a.csv b.csv")
-    expect result.exit_code == 1 and result.stderr == ""
-    expect result.stdout.lines() == [
-      "channel 1: 1 ran, 0 skipped, cut off",
-      "channel 2: 1 ran, 0 skipped, finished",
-      "channel 1: ended 144.642 ms, waited 0.000 ms, charge 9924940 nC, planned 70300000 nC",
-      "channel 2: ended 154.642 ms, waited 144.642 ms, charge 200000 nC, planned 200000 nC",
-      "supply: peak 90000 uA, no waits from 110000 uA",
-    ]
+    expect run_command("--rehearse --limit 100000 --patience 1s --cutoff 6000 a.csv b.csv")
+      == exited(1, [
+        "channel 1: 1 ran, 0 skipped, cut off",
+        "channel 2: 1 ran, 0 skipped, finished",
+        "channel 1: ended 144.642 ms, waited 0.000 ms, charge 9924940 nC, planned 70300000 nC",
+        "channel 2: ended 154.642 ms, waited 144.642 ms, charge 200000 nC, planned 200000 nC",
+        "supply: peak 90000 uA, no waits from 110000 uA",
+      ])
   })
 }
 
@@ -708,15 +682,14 @@ test "a pair's second half is skipped with its first" with scenarios {
   with_tool(() => {
     write_program("a.csv", "700,60")
     write_marked_program("b.csv", "600,20, -600,20,yes 200,5,no")
-    result = run_command("--rehearse --limit 1000 --patience 50ms --out out a.csv b.csv")
-    expect result.exit_code == 0 and result.stderr == ""
-    expect result.stdout.lines() == [
-      "channel 1: 1 ran, 0 skipped, finished",
-      "channel 2: 1 ran, 2 skipped, finished",
-      "channel 1: ended 60.000 ms, waited 0.000 ms, charge 42000 nC, planned 42000 nC",
-      "channel 2: ended 55.000 ms, waited 50.000 ms, charge 1000 nC, planned 1000 nC",
-      "supply: peak 900 uA, no waits from 1300 uA",
-    ]
+    expect run_command("--rehearse --limit 1000 --patience 50ms --out out a.csv b.csv")
+      == exited(0, [
+        "channel 1: 1 ran, 0 skipped, finished",
+        "channel 2: 1 ran, 2 skipped, finished",
+        "channel 1: ended 60.000 ms, waited 0.000 ms, charge 42000 nC, planned 42000 nC",
+        "channel 2: ended 55.000 ms, waited 50.000 ms, charge 1000 nC, planned 1000 nC",
+        "supply: peak 900 uA, no waits from 1300 uA",
+      ])
 
     expect read_file("out/log.csv") == """
       time_ms,channel,step,event,requested_ua,waited_ms,supply_reserved_ua
@@ -738,13 +711,11 @@ test "a real run keeps one group whole, and skips another whole" with scenarios 
     write_marked_program("a.csv", "600,400, 0,200,yes -600,400,yes")
     write_program("b.csv", "0,200 700,1800")
     write_marked_program("c.csv", "100,50, -1100,50,yes 100,50,")
-    result = run_command("--limit 1000 --patience 1200ms --out out a.csv b.csv c.csv")
-    expect result.exit_code == 0 and result.stderr == ""
-    expect result.stdout.lines() == [
+    expect run_command("--limit 1000 --patience 1200ms --out out a.csv b.csv c.csv") == exited(0, [
       "channel 1: 3 ran, 0 skipped, finished",
       "channel 2: 2 ran, 0 skipped, finished",
       "channel 3: 1 ran, 2 skipped, finished",
-    ]
+    ])
 
     expect log_events()[1..] == [
       "2 2 waiting 700 600",
@@ -759,10 +730,10 @@ test "a channel that's cut off doesn't hold up a pair that fits beside it" with 
   with_tool(() => {
     write_program("a.csv", "600,5000 100,10")
     write_program("b.csv", "400,50 -400,50")
-    expect run_command("--limit 1000 --cutoff 60 --out results a.csv b.csv") == CommandResult {
-      exit_code: 1,
-      stdout: "channel 1: 0 ran, 0 skipped, cut off\nchannel 2: 2 ran, 0 skipped, finished\n",
-    }
+    expect run_command("--limit 1000 --cutoff 60 --out results a.csv b.csv") == exited(1, [
+      "channel 1: 0 ran, 0 skipped, cut off",
+      "channel 2: 2 ran, 0 skipped, finished",
+    ])
   })
 }
 
@@ -775,15 +746,13 @@ test "a spreadsheet's byte-order mark, blank rows, padding and notes change no s
       "\u{feff},,,\r\nnote, current_ua ,note,\tduration_ms\r\n"
         + "plate, 500,\"a, b\",20\r\n,,,\r\n\r\nstrip,-500,,20",
     )
-    result = run_command("--rehearse --limit 1000 a.csv b.csv")
-    expect result.exit_code == 0 and result.stderr == ""
-    expect result.stdout.lines() == [
+    expect run_command("--rehearse --limit 1000 a.csv b.csv") == exited(0, [
       "channel 1: 1 ran, 0 skipped, finished",
       "channel 2: 1 ran, 1 skipped, finished",
       "channel 1: ended 1500.000 ms, waited 0.000 ms, charge 1200000 nC, planned 1200000 nC",
       "channel 2: ended 1520.000 ms, waited 1500.000 ms, charge -10000 nC, planned 0 nC",
       "supply: peak 800 uA, no waits from 1300 uA",
-    ]
+    ])
   })
 }
 
@@ -791,15 +760,13 @@ test "a rehearsal reports a pulse that's cut off partway, and one that can't beg
   with_tool(() => {
     write_program("a.csv", "1001,1 -1001,500")
     write_program("b.csv", "7000,10 9000,10")
-    result = run_command("--rehearse --limit 10000 --cutoff 60 a.csv b.csv")
-    expect result.exit_code == 1 and result.stderr == ""
-    expect result.stdout.lines() == [
+    expect run_command("--rehearse --limit 10000 --cutoff 60 a.csv b.csv") == exited(1, [
       "channel 1: 1 ran, 0 skipped, cut off",
       "channel 2: 0 ran, 0 skipped, cut off",
       "channel 1: ended 71.185 ms, waited 0.000 ms, charge -69254 nC, planned -499499 nC",
       "channel 2: ended 0.000 ms, waited 0.000 ms, charge 0 nC, planned 160000 nC",
       "supply: peak 8001 uA, no waits from 8001 uA",
-    ]
+    ])
   })
 }
 
@@ -807,15 +774,13 @@ test "a heading with a zero-width space is another heading, and is ignored" with
   with_tool(() => {
     write_file("a.csv", "current_ua,duration_ms,joined\u{200b}\n600,20,\n-600,20,yes\n")
     write_program("b.csv", "700,100")
-    result = run_command("--rehearse --limit 1000 --patience 50ms a.csv b.csv")
-    expect result.exit_code == 0 and result.stderr == ""
-    expect result.stdout.lines() == [
+    expect run_command("--rehearse --limit 1000 --patience 50ms a.csv b.csv") == exited(0, [
       "channel 1: 1 ran, 1 skipped, finished",
       "channel 2: 1 ran, 0 skipped, finished",
       "channel 1: ended 70.000 ms, waited 50.000 ms, charge 12000 nC, planned 0 nC",
       "channel 2: ended 120.000 ms, waited 20.000 ms, charge 70000 nC, planned 70000 nC",
       "supply: peak 700 uA, no waits from 1300 uA",
-    ]
+    ])
   })
 }
 

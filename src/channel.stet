@@ -192,7 +192,7 @@ fn run_step(
 }
 
 // A failure ends only this channel, so it's returned in the summary.
-pub fn run(channel: Channel, steps: [Step], settings: Settings) -> Summary {
+pub fn run_program(channel: Channel, steps: [Step], settings: Settings) -> Summary {
   // The steps are taken in order, as the program gives them, and a channel that finishes has taken
   // them all.
   claim before run_step(place, duration, used, _, _) {
@@ -249,14 +249,14 @@ pub fn run(channel: Channel, steps: [Step], settings: Settings) -> Summary {
 
 pub fn run_all(programs: Programs, settings: Settings) -> List<Summary> {
   // A channel runs its own program.
-  claim before run(channel, steps, used) {
+  claim before run_program(channel, steps, used) {
     channel < programs.size and steps == programs[channel] and used == settings
   }
 
   // Each channel's summary is passed on, in the channel's own place.
   claim result.size == programs.size and every channel in 0..programs.size {
-    any run(each, _, _) returned summary { each == channel and summary == result[channel] }
+    any run_program(each, _, _) returned summary { each == channel and summary == result[channel] }
   }
 
-  tasks.map_index(programs.size, channel => run(channel, programs[channel], settings))
+  tasks.map_index(programs.size, channel => run_program(channel, programs[channel], settings))
 }

@@ -141,7 +141,7 @@ test "a stop ends a group that's being skipped" {
 test "a joined step can be cut off, and then the next doesn't ask" {
   sim.set_max_delay(0ms)
   program = joined(steps([(1000, 10), (1000, 500), (-1000, 10)]))
-  expect run(0, program, Settings { patience: 1s, cutoff: 60 })
+  expect run_program(0, program, Settings { patience: 1s, cutoff: 60 })
     == Summary { ran: 1, ending: :cut_off }
   expect trace_of(0) == ["ran 0-10", "cut_off 10-70"]
   expect Supply.exchange.calls.size == 1
@@ -150,7 +150,7 @@ test "a joined step can be cut off, and then the next doesn't ask" {
 
 test "after a failed write, the joined step doesn't ask, and the current is freed" {
   Recorder.is_full = true
-  summary = run(0, joined(steps([(600, 10), (-600, 10)])), Settings { patience: 1s })
+  summary = run_program(0, joined(steps([(600, 10), (-600, 10)])), Settings { patience: 1s })
   expect summary.ending is :write_failed(_)
   expect Supply.exchange never called and Cells.switch_on.calls.size == 1
   expect_nothing_left()
@@ -203,7 +203,7 @@ test "a channel that reaches the cutoff partway through a pulse frees its curren
 }
 
 test "a pulse that would begin past the cutoff is released unspent" {
-  summary = run(0, steps([(-1000, 500)]), Settings { patience: 1s, cutoff: 9 })
+  summary = run_program(0, steps([(-1000, 500)]), Settings { patience: 1s, cutoff: 9 })
   expect summary == Summary { ending: :cut_off }
   expect Cells.switch_on never called
   expect_nothing_left()
@@ -212,7 +212,7 @@ test "a pulse that would begin past the cutoff is released unspent" {
 test "a pulse that's stopped on its way to the cutoff isn't recorded as cut off" {
   sim.set_max_delay(0ms)
   summary = tasks.cancel_when(
-    () => run(0, steps([(1000, 500)]), Settings { patience: 1s, cutoff: 60 }),
+    () => run_program(0, steps([(1000, 500)]), Settings { patience: 1s, cutoff: 60 }),
     () => sim.sleep(20ms),
   )
 

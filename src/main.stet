@@ -72,8 +72,8 @@ fn read_program(file: cli.File) -> List<Step> {
   }
 }
 
-fn create_output(folder: cli.File, channels: Int) -> Output {
-  Output.create(folder.path(), channels) catch e {
+fn create_output(folder: cli.File, channels: Int, start: MonotonicTime? = none) -> Output {
+  Output.create(folder.path(), channels, start) catch e {
     fail match e {
       NotEmpty(_) => Failure { exit_code: bad_input, message: "{folder.text()}: isn't empty" }
       io.Error(error) => Failure { exit_code: lost_output, message: error.unquoted() }
@@ -83,6 +83,16 @@ fn create_output(folder: cli.File, channels: Int) -> Output {
 
 fn report(exit_code: u8, message: Str) -> u8 {
   io.report(exit_code, "current-budget: {system.unquoted_line(message)}")
+}
+
+// Returns whether the files are safely on the disk, and reports the reason if they aren't.
+fn sync_files(files: Output) -> Bool {
+  as_cleanup(() => files.sync()) catch e {
+    _ = report(lost_output, e.unquoted())
+    return false
+  }
+
+  true
 }
 
 fn print_summary(summaries: [Summary], figures: Str) {
@@ -119,14 +129,14 @@ fn report_channels(summaries: [Summary], figures: Str = "") -> u8 {
   exit_code
 }
 
-fn run(options: Options) -> u8 {
+fn run_in_real_time(options: Options, programs: Programs, settings: Settings) -> u8 {
   // What the claims at the top allow a rehearsal, they don't allow a real run.
   claim rehearsal.Bench.begin_pulse never called and rehearsal.Bench.ask never called
   claim rehearsal.Bench.end_pulse never called
 
   // The channels' exit code is passed on, and only once the files are safely on the disk.
   claim if succeeds {
-    last report_channels returned code and code == result and Output.sync returned _
+    last report_channels returned code and result == if Output.sync returned _ { code } else { 3 }
   }
 
   claim before Output.sync(_) { channel.run_all returned _ }
@@ -134,35 +144,20 @@ fn run(options: Options) -> u8 {
     any channel.run_all(_, _) returned summaries { reported == summaries }
   }
 
-  // Any code but 3 means that the summary was written, and nothing is printed in a way that could
-  // hide a failure.
+  // Any code but 3 means that the summary was written.
   claim if succeeds and result != 3 { io.write_stdout returned _ and io.write_stdout never failed }
-  claim never uses Console.print except [io.write_stdout]
 
-  // Each file gives one program, which runs just as it was parsed.
-  claim before channel.run_all(programs, _) {
-    programs.size == options.programs.size and every steps in programs {
-      any program.parse(_) returned parsed { parsed == steps }
-    }
-  }
-
-  // Every program is read first, so that a mistake in one is found before any current flows.
-  programs = options.programs.map(file => read_program(file))
   folder = options.out else panic("only a rehearsal can go without --out")
   files = create_output(folder, programs.size)
 
   summaries = with Supply = Ledger.new(options.limit),
       Cells = Rack.new(Clock.monotonic()),
       Recorder = files {
-    channel.run_all(programs, Settings { patience: options.patience, cutoff: options.cutoff })
+    channel.run_all(programs, settings)
   }
 
   exit_code = report_channels(summaries)
-  as_cleanup(() => files.sync()) catch e {
-    fail Failure { exit_code: lost_output, message: e.unquoted() }
-  }
-
-  exit_code
+  if sync_files(files) { exit_code } else { lost_output }
 }
 
 // Returns the channels' summaries, and whether their files were synced.
@@ -173,36 +168,17 @@ fn write_rehearsal(
   settings: Settings,
 ) -> (List<Summary>, Bool) {
   // A signal that has already come is recorded in the files.
-  var files = as_cleanup(() => create_output(folder, programs.size))
-  files.start = rehearsal.start
+  files = as_cleanup(() => create_output(folder, programs.size, rehearsal.start))
   rehearsed = with Recorder = files { rehearsal.run(programs, limit, settings) }
-
-  as_cleanup(() => files.sync()) catch e {
-    _ = report(lost_output, e.unquoted())
-    return (rehearsed.summaries, false)
-  }
-
-  (rehearsed.summaries, true)
+  (rehearsed.summaries, sync_files(files))
 }
 
 // A signal is only noticed at a wait, and a claim can't ask what `tasks.yield_now` returned.
 fn has_signal_come() -> Bool { not tasks.yield_now() }
 
-spec fn is_as_given(options: Options, limit: Microamps, settings: Settings) -> Bool {
-  limit == options.limit
-    and settings.patience == options.patience
-    and settings.cutoff == options.cutoff
-}
-
-fn rehearse(options: Options) -> u8 {
-  // The figures and the files are both for the user's limit, patience and cutoff.
-  claim before forecast.make(_, limit, settings) { is_as_given(options, limit, settings) }
-  claim before rehearsal.run(_, limit, settings) {
-    if forecast.make returned _ { is_as_given(options, limit, settings) }
-  }
-
+fn rehearse(options: Options, programs: Programs, settings: Settings) -> u8 {
   // Without --out nothing is written, and nor is it before the figures are known to fit.
-  claim before Output.create(_, _) { options.out is not none and forecast.make returned _ }
+  claim before Output.create(_, _, _) { options.out is not none and forecast.make returned _ }
 
   // No figures are printed after a failed write or a signal.
   claim before report_channels(summaries, figures) {
@@ -215,9 +191,6 @@ fn rehearse(options: Options) -> u8 {
   claim if succeeds {
     last report_channels returned code and result == if Output.sync failed _ { 3 } else { code }
   }
-
-  programs = options.programs.map(file => read_program(file))
-  settings = Settings { patience: options.patience, cutoff: options.cutoff }
 
   // The figures come first, so that one that's too large is found before anything is written.
   predicted = forecast.make(programs, options.limit, settings) catch e {
@@ -235,12 +208,43 @@ fn rehearse(options: Options) -> u8 {
   if is_synced { exit_code } else { lost_output }
 }
 
+spec fn is_as_given(options: Options, limit: Microamps, settings: Settings) -> Bool {
+  limit == options.limit
+    and settings.patience == options.patience
+    and settings.cutoff == options.cutoff
+}
+
+fn carry_out(options: Options) -> u8 {
+  // Each file gives one program, which a real run gets just as it was parsed.
+  claim before channel.run_all(programs, _) {
+    programs.size == options.programs.size and every steps in programs {
+      any program.parse(_) returned parsed { parsed == steps }
+    }
+  }
+
+  // A rehearsal's figures and files are both for the user's limit, patience and cutoff.
+  claim before forecast.make(_, limit, settings) { is_as_given(options, limit, settings) }
+  claim before rehearsal.run(_, limit, settings) {
+    if forecast.make returned _ { is_as_given(options, limit, settings) }
+  }
+
+  // Nothing is printed in a way that could hide a failure.
+  claim never uses Console.print except [io.write_stdout]
+
+  // Every program is read first, so that a mistake in one is found before any current flows.
+  programs = options.programs.map(file => read_program(file))
+  settings = Settings { patience: options.patience, cutoff: options.cutoff }
+  if options.rehearse {
+    rehearse(options, programs, settings)
+  } else {
+    run_in_real_time(options, programs, settings)
+  }
+}
+
 fn main() -> u8 {
   options = cli.read<Options>("current-budget") catch e { return cli.report(e) }
   (exit_code, received) = sockets.until_signal([:int, :term, :hup], 5s, () => {
-    (if options.rehearse { rehearse(options) } else { run(options) }) catch failure {
-      report(failure.exit_code, failure.message)
-    }
+    carry_out(options) catch failure { report(failure.exit_code, failure.message) }
   })
 
   if received is some(signal) { Signals.exit_with_signal(signal) }

@@ -14,11 +14,12 @@ pub type Output {
   folder: Path,
   log_file: io.File,
   trace_files: List<io.File>,
-  pub start: MonotonicTime,  // The rows' times count from this.
+  start: MonotonicTime,  // The rows' times count from this.
 }
 
 // The folder has to be new or empty, so that a run can't overwrite a program or an earlier result.
-pub fn Output.create(folder: Path, channels: Int) -> Output {
+// With no `start`, the rows' times count from when the files are ready.
+pub fn Output.create(folder: Path, channels: Int, start: MonotonicTime? = none) -> Output {
   io.make_folders(folder)
   if not io.list_names(folder).is_empty() { fail NotEmpty {} }
 
@@ -29,7 +30,7 @@ pub fn Output.create(folder: Path, channels: Int) -> Output {
     trace_files.push(create_table("{folder}/channel-{number}.csv", trace_header))
   }
 
-  Output { folder, log_file, trace_files, start: Clock.monotonic() }
+  Output { folder, log_file, trace_files, start: start else Clock.monotonic() }
 }
 
 pub fn Output.sync(self) {

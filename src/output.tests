@@ -30,6 +30,14 @@ test "each row goes to its own file, with times from the start of the run" {
   expect io.read_text("out/log.csv") == log_header + skip_row
 }
 
+test "the times count from a start that's given" {
+  start = Clock.monotonic()
+  sim.sleep(1h)
+  output = Output.create("out", 2, start)
+  output.log(Event { ..skip_in(output), at: start + 40_250us })
+  expect io.read_text("out/log.csv") == log_header + skip_row
+}
+
 test "every kind of event is logged with its waiting time" {
   kind = each(EventKind.all)
   output = Output.create("out", 2)

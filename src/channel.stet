@@ -76,7 +76,7 @@ fn get_headroom(place: Place, patience: Duration, take start: Start) -> (Reserva
   }
 
   match take start {
-    :holding(spent) => (spent.exchange(place.channel, place.demand), 0s)
+    :holding(spent) => (spent.exchange(place.demand), 0s)
     :skipping => (none, 0s)
     :asking => match ask(place) {
       :granted(reservation) => (reservation, 0s)
@@ -143,14 +143,15 @@ fn run_step(
   take start: Start,
 ) -> (Outcome, Start) {
   proved require duration > 0s
+  require if start is :holding(spent) { spent.channel() == place.channel }
 
   // It asks for its own demand. If current was kept for it, it exchanges that straight away.
   claim before Supply.try_reserve(channel, demand) { is_request_of(place, channel, demand) }
   claim before Supply.join_line(channel, demand) { is_request_of(place, channel, demand) }
-  claim before Supply.exchange(_, channel, demand) { is_request_of(place, channel, demand) }
+  claim before Supply.exchange(spent, demand) { is_request_of(place, spent.channel, demand) }
   claim before Supply.try_reserve(_, _) { not Supply.exchange called }
   claim before Supply.join_line(_, _) { may_join_line() }
-  claim before Supply.exchange(_, _, _) { old start is :holding(_) and has_done_nothing_yet() }
+  claim before Supply.exchange(_, _) { old start is :holding(_) and has_done_nothing_yet() }
   claim follows_its_group(old start)
 
   // It has at most one pulse, on its own cell, at its own current and with the cutoff as given.

@@ -512,8 +512,8 @@ LockedLedger is Supply {
 
   fn release(edit self, take reservation: Reservation) { @ledger.release(take reservation) }
 
-  fn exchange(edit self, take spent: Reservation, channel: Channel, demand: Demand) -> Reservation {
-    @ledger.exchange(take spent, channel, demand)
+  fn exchange(edit self, take spent: Reservation, demand: Demand) -> Reservation {
+    @ledger.exchange(take spent, demand)
   }
 
   fn join_line(edit self, channel: Channel, demand: Demand) -> Ticket {

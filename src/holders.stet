@@ -73,10 +73,10 @@ pub fn Holders.exchange(edit self, at: Int, demand: Demand) {
   proved require 0 <= at < @reservations.size and demand.amount <= @reservations[at].demand.amount
   claim never panics
 
-  channel = @reservations[at].channel
+  spec channel = @reservations[at].channel
   proof asks_at_most_once(@ledger.line, channel, promised_to(@tickets, channel))
 
-  reservation = @ledger.exchange(@reservations.remove(at), channel, demand)
+  reservation = @ledger.exchange(@reservations.remove(at), demand)
   @reservations.push(take reservation)
 }
 

@@ -16,14 +16,16 @@ pub data Pulse { reading: Reading, was_interrupted: Bool }
 // A reservation whose pulse is over. It's still on the books, but can't pay for another pulse.
 pub unique type Spent { reservation: Reservation } must finish
 
+pub fn Spent.channel(self) -> Channel { @reservation.channel }
+
 pub fn Spent.release(take self) {
   Spent { reservation } = take self
   Supply.release(take reservation)
 }
 
-pub fn Spent.exchange(take self, channel: Channel, demand: Demand) -> Reservation {
+pub fn Spent.exchange(take self, demand: Demand) -> Reservation {
   Spent { reservation } = take self
-  Supply.exchange(take reservation, channel, demand)
+  Supply.exchange(take reservation, demand)
 }
 
 pub fn spend(take reservation: Reservation, duration: Duration) -> (Pulse, Spent) {

@@ -135,14 +135,16 @@ fn Bench.switch_off(edit self, channel: Channel, begun: TraceRow) -> TraceRow {
 
 // A joined step begins within this same turn, so that no other channel can come between.
 fn Bench.end_pulse(edit self, take spent: Reservation, begun: TraceRow) -> Turn? {
+  require spent.channel == begun.place.channel
+
   // The exchange is made exactly when the pulse ran and the next step is joined, unless the pulse's
   // row can't be written. It's that step's own, and no current is freed or given before it.
   spec next_step = (old self).programs().get(begun.place.channel)?.get(begun.place.number)
   spec is_joined = begun.outcome is :ran and next_step?.joined == :yes
   claim if succeeds { (Ledger.exchange called) == is_joined }
-  claim before Ledger.exchange(_, _, channel, demand) {
+  claim before Ledger.exchange(_, given_up, demand) {
     is_joined
-      and channel == begun.place.channel
+      and given_up.channel == begun.place.channel
       and next_step?.current == demand.current
       and Recorder.trace returned _
       and not (Ledger.release called or Ledger.try_reserve called)
@@ -163,7 +165,7 @@ fn Bench.end_pulse(edit self, take spent: Reservation, begun: TraceRow) -> Turn?
     fail e
   }
 
-  reservation = @ledger.exchange(take spent, next.channel, next.demand)
+  reservation = @ledger.exchange(take spent, next.demand)
   @begin_pulse(take reservation, next, 0s)
 }
 

@@ -47,8 +47,8 @@ pub spec fn answered_as_asked() -> Bool {
   (every Supply.try_reserve(channel, demand) returned answer {
     if answer is some(given) { given.channel == channel and given.demand == demand }
   })
-    and (every Supply.exchange(_, channel, demand) returned given {
-      given.channel == channel and given.demand == demand
+    and (every Supply.exchange(spent, demand) returned given {
+      given.channel == spent.channel and given.demand == demand
     })
     and (every Supply.join_line(channel, demand) returned ticket {
       ticket.channel == channel and ticket.demand == demand
@@ -90,6 +90,17 @@ spec fn left_waiting(line: [Request], spare: Int) -> [Request] {
 
 spec fn asked(line: [Request]) -> Int { line.sum(request => request.amount) }
 
+// Only this amount has left the books, from this channel, and the oldest requests that fit have got
+// it. Each of the others is still in line.
+spec fn has_freed(before: Ledger, after: Ledger, channel: Channel, amount: Int) -> Bool {
+  (every each: Channel {
+    after.held[each] + asked_by(after.line, each)
+      == before.held[each] + asked_by(before.line, each) - if each == channel { amount } else { 0 }
+  })
+    and (every request in after.line { before.line.has(request) })
+    and after.line == left_waiting(before.line, before.limit - before.total + amount)
+}
+
 fn fits(amount: Microamps, total: Microamps, limit: Microamps) -> Bool { amount <= limit - total }
 
 pub fn Ledger.new(limit: Microamps) -> Ledger {
@@ -125,17 +136,7 @@ pub fn Ledger.try_reserve(edit self, channel: Channel, demand: Demand) -> Reserv
 // it.
 pub fn Ledger.release(edit self, take reservation: Reservation) {
   require reservation.demand.amount <= @held[reservation.channel]
-
-  // Only this reservation leaves the books. Each request is either granted or still in line.
-  claim every each: Channel {
-    @held[each] + asked_by(@line, each)
-      == old @held[each]
-        + asked_by(old @line, each)
-        - if each == old reservation.channel { old reservation.demand.amount } else { 0 }
-  }
-
-  claim every request in @line { (old @line).has(request) }
-  claim @line == left_waiting(old @line, @limit - old @total + old reservation.demand.amount)
+  claim has_freed(old self, self, old reservation.channel, old reservation.demand.amount)
 
   Reservation { channel, demand } = take reservation
   @free(channel, demand.amount)
@@ -143,13 +144,7 @@ pub fn Ledger.release(edit self, take reservation: Reservation) {
 
 fn Ledger.free(edit self, channel: Channel, amount: Microamps) {
   proved require amount <= @held[channel]
-  claim every each: Channel {
-    @held[each] + asked_by(@line, each)
-      == old @held[each] + asked_by(old @line, each) - if each == channel { amount } else { 0 }
-  }
-
-  claim every request in @line { (old @line).has(request) }
-  claim @line == left_waiting(old @line, @limit - old @total + amount)
+  claim has_freed(old self, self, channel, amount)
 
   @held[channel] -= amount
   @total -= amount
@@ -175,27 +170,13 @@ fn Ledger.free(edit self, channel: Channel, amount: Microamps) {
 
 // Turns a reservation into its channel's next one, which can't be larger and so can't be refused.
 // The waiting requests get the difference.
-pub fn Ledger.exchange(
-  edit self,
-  take spent: Reservation,
-  channel: Channel,
-  demand: Demand,
-) -> Reservation {
-  require spent.channel == channel and demand.amount <= spent.demand.amount <= @held[channel]
-  claim result.channel == channel and result.demand == demand
+pub fn Ledger.exchange(edit self, take spent: Reservation, demand: Demand) -> Reservation {
+  require demand.amount <= spent.demand.amount <= @held[spent.channel]
+  claim result.channel == old spent.channel and result.demand == demand
+  claim has_freed(old self, self, old spent.channel, old spent.demand.amount - demand.amount)
 
-  // Only the difference leaves the books, and the oldest requests that fit get it.
-  spec freed = old spent.demand.amount - demand.amount
-  claim every each: Channel {
-    @held[each] + asked_by(@line, each)
-      == old @held[each] + asked_by(old @line, each) - if each == channel { freed } else { 0 }
-  }
-
-  claim every request in @line { (old @line).has(request) }
-  claim @line == left_waiting(old @line, @limit - old @total + freed)
-
-  @free(channel, spent.demand.amount - demand.amount)
-  Reservation { .. } = take spent
+  Reservation { channel, demand: earlier } = take spent
+  @free(channel, earlier.amount - demand.amount)
   Reservation { channel, demand }
 }
 

@@ -87,7 +87,7 @@ test "an exchange comes before the line, which gets what's left" {
   older = ledger.join_line(1, exactly(700))
   newer = ledger.join_line(2, exactly(400))
 
-  second = ledger.exchange(take first, 0, next)
+  second = ledger.exchange(take first, next)
   expect ledger.held[..4] == held
 
   ledger.release(take second)

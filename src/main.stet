@@ -8,6 +8,7 @@ import ./channel
 import ./forecast
 import ./output { NotEmpty, Output }
 import ./program { Step }
+import ./program_file
 import ./pulse
 import ./records { Recorder }
 import ./rehearsal
@@ -67,7 +68,7 @@ fn read_program(file: cli.File) -> List<Step> {
     fail Failure { exit_code: bad_input, message: e.unquoted() }
   }
 
-  program.parse(text) catch e {
+  program_file.parse(text) catch e {
     fail Failure { exit_code: bad_input, message: "{file.text()}: {e}" }
   }
 }
@@ -218,7 +219,7 @@ fn carry_out(options: Options) -> u8 {
   // Each file gives one program, which a real run gets just as it was parsed.
   claim before channel.run_all(programs, _) {
     programs.size == options.programs.size and every steps in programs {
-      any program.parse(_) returned parsed { parsed == steps }
+      any program_file.parse(_) returned parsed { parsed == steps }
     }
   }
 

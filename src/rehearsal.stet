@@ -133,13 +133,18 @@ fn Bench.switch_off(edit self, channel: Channel, begun: TraceRow) -> TraceRow {
   TraceRow { ..begun, reading: Reading { ..begun.reading, end: @now, end_mv } }
 }
 
+// `number` counts from 1, as a place's does.
+spec fn step_at(channel: Channel, number: Int, programs: [[Step]]) -> Step? {
+  programs.get(channel)?.get(number - 1)
+}
+
 // A joined step begins within this same turn, so that no other channel can come between.
 fn Bench.end_pulse(edit self, take spent: Reservation, begun: TraceRow) -> Turn? {
   require spent.channel == begun.place.channel
 
   // The exchange is made exactly when the pulse ran and the next step is joined, unless the pulse's
   // row can't be written. It's that step's own, and no current is freed or given before it.
-  spec next_step = (old self).programs().get(begun.place.channel)?.get(begun.place.number)
+  spec next_step = step_at(begun.place.channel, begun.place.number + 1, (old self).programs())
   spec is_joined = begun.outcome is :ran and next_step?.joined == :yes
   claim if succeeds { (Ledger.exchange called) == is_joined }
   claim before Ledger.exchange(_, given_up, demand) {
@@ -213,12 +218,11 @@ spec fn is_exact(row: TraceRow, programs: [[Step]], settings: Settings) -> Bool 
 }
 
 spec fn is_in_mid_group(place: Place, programs: [[Step]]) -> Bool {
-  place.number > 1 and programs.get(place.channel)?.get(place.number - 1)?.joined == :yes
+  place.number > 1 and step_at(place.channel, place.number, programs)?.joined == :yes
 }
 
 spec fn duration_of(place: Place, programs: [[Step]]) -> Duration? {
-  steps = try programs.get(place.channel)
-  step = try steps.get(place.number - 1)
+  step = try step_at(place.channel, place.number, programs)
   step.duration()
 }
 

@@ -62,7 +62,6 @@
   those in the log.
 
 ### Rehearsals
-- A pulse lasts exactly its duration, and a wait that ends in a skip lasts exactly the patience.
 - A pulse that's cut off lasts the most whole microseconds that keep its cell within the cutoff. If
   that's none, it's given its current and ends at that instant, having drawn nothing. What it
   reserves still counts towards `peak` and `no waits from`.

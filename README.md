@@ -1,20 +1,53 @@
 # Multichannel Current Budget
 
-Runs up to eight pulse programs at once, in real time, on simulated cells that share one supply.
-Before each pulse a channel reserves its current. If the supply can't spare it, the channel waits,
-and when its patience runs out it skips that pulse and goes on to the next. A run can also be
-rehearsed on an exact clock, without waiting.
+This program is for an electrochemistry lab that runs up to eight cells from one bench supply. Each
+cell has its own channel and its own *program*, which is a list of current pulses. The command runs
+all the programs at once, on simulated cells, and never lets them reserve more current than the
+supply can give.
+
+A channel reserves its current before each pulse. If the supply can't spare it, the channel waits,
+and when its patience runs out it skips that pulse and goes on to the next. So you can see which
+pulses would wait or be skipped, and how large a supply your programs need. A *real run* takes as
+long as its programs do, and a *rehearsal* works out the same run on an exact clock, without
+waiting.
 
 ## Running it
+
+From this folder, build the command and run the eight example programs on a supply of 1000 µA:
 
     stet release
     out/main --limit 1000 --patience 500ms --out results examples/*.csv
 
-This takes two seconds. Several channels wait their turn, and channel 7 skips its 900 µA pulse.
-`--limit` is in microamps, and `--help` lists the other options.
+The run takes two seconds, and prints:
 
-The first file is channel 1's program, and so on. A program is a CSV file of whole numbers, in which
-a negative current is cathodic and 0 is a rest:
+    channel 1: 1 ran, 0 skipped, finished
+    channel 2: 6 ran, 0 skipped, finished
+    channel 3: 4 ran, 0 skipped, finished
+    channel 4: 5 ran, 0 skipped, finished
+    channel 5: 4 ran, 0 skipped, finished
+    channel 6: 1 ran, 0 skipped, finished
+    channel 7: 2 ran, 1 skipped, finished
+    channel 8: 2 ran, 0 skipped, finished
+
+Several channels waited their turn, and channel 7 skipped a 900 µA pulse after waiting 500 ms for
+it. To end any channel whose cell passes some potential, add `--cutoff` with a number of millivolts.
+`--help` lists all the options.
+
+The `--out` folder has to be new or empty, so remove `results` before you run this again. It gets:
+- `channel-N.csv`, a trace with a row for each step: its outcome, the current requested and drawn,
+  the wait, and the time and the cell's potential at the pulse's start and end.
+- `log.csv`, with a row whenever a channel begins to wait, is granted current after waiting, skips
+  a pulse, is cut off or is stopped. Its total is what's reserved, and `requested_ua` is the step's
+  own current, as in a trace.
+
+The exit code is 0 if every program reached its end, even with skips. It's 1 if a cell reached
+`--cutoff`, 2 for a mistake in the command or a program, and 3 if a file or the printed summary
+couldn't be written, even if a cell also reached the cutoff.
+
+## Writing a program
+
+The first file is channel 1's program, and so on. A program is a CSV file of whole numbers, with a
+row for each *step*. A negative current is cathodic, and 0 is a rest:
 
     current_ua,duration_ms
     200,200
@@ -30,17 +63,6 @@ heading or a column of notes. So is a ditto mark (`"`), which opens a quoted cel
 
 A program that isn't UTF-8 is refused, even if its only odd byte is a µ in a column of notes. In
 Excel, save it as "CSV UTF-8".
-
-The `--out` folder has to be new or empty. It gets:
-- `channel-N.csv`, a trace with a row for each step: its outcome, the current requested and drawn,
-  the wait, and the time and the cell's potential at the pulse's start and end.
-- `log.csv`, with a row whenever a channel begins to wait, is granted current after waiting, skips
-  a pulse, is cut off or is stopped. Its total is what's reserved, and `requested_ua` is the step's
-  own current, as in a trace.
-
-The exit code is 0 if every program reached its end, even with skips. It's 1 if a cell reached
-`--cutoff`, 2 for a mistake in the command or a program, and 3 if a file or the printed summary
-couldn't be written, even if a cell also reached the cutoff.
 
 ## Joining steps
 
@@ -79,6 +101,8 @@ A trace has the measured times. To get the charge that a cell really got, in nC,
 
 ## Rehearsing a run
 
+Add `--rehearse` to see how a run would go, without waiting for it:
+
     out/main --rehearse --limit 1000 --patience 500ms examples/*.csv
 
 A rehearsal runs on a clock that starts at 0, on which only pulses and waits take time. It gives the
@@ -86,7 +110,8 @@ same report and files every time. NOTES.md has the order of things that happen a
 With `--out` it writes the usual traces and log, and without it nothing. Eight programs of 100,000
 steps take about a second, or several with `--out`.
 
-After the usual summary it prints a line for each channel, and one for the supply:
+After the usual summary it prints a line for each channel, and one for the supply. Here are two of
+the example's:
 
     channel 7: ended 1000.000 ms, waited 700.000 ms, charge 20000 nC, planned 200000 nC
     supply: peak 970 uA, no waits from 2120 uA
@@ -100,7 +125,14 @@ After the usual summary it prints a line for each channel, and one for the suppl
 
 These lines are left out after a failed write or a signal. The exit codes are as in a real run.
 
-**Limits.** A rehearsal exits with 2 and a message, before it writes anything, unless:
+**Leave a margin after a rehearsal.** Real steps run about 0.1 ms late each, which adds up and moves
+waits and skips. It can also take a cell past the cutoff: the step `50000,134` with
+`--limit 50000 --cutoff 4191` rehearses whole, but was cut off in each real run that we tried.
+
+**A real run rounds the patience up to a whole millisecond,** and a rehearsal doesn't.
+
+**A rehearsal has limits on its size.** It exits with 2 and a message, before it writes anything,
+unless:
 - It lasts less than 2^60 µs, which is about 36,000 years. So must the same rehearsal with no waits,
   in which skipped pulses would run.
 - `no waits from` is less than 2^63 µA, which is about 9 × 10^18.
@@ -109,98 +141,49 @@ These lines are left out after a failed write or a signal. The exit codes are as
 As in a real run, a cell's potential is worked out to about 15 digits, and that's what is compared
 with the cutoff.
 
-## What's proved, and what isn't
+## What's proved, and what's only tested
 
-**Proved of the supply and the cells,** in both real runs and rehearsals
-- The reserved total is the sum of what the channels hold. It's never over the limit or below zero.
-- A request succeeds exactly when it fits, and no request that fits is left waiting.
-- A release frees only its own reservation. The current goes to the oldest waiting requests that
+`stet prove --thorough` checks the proofs, and `stet test --thorough --scripts` runs the tests.
+`stet prove --list-claims` gives the exact words of every proof, of which these are the main ones.
+
+**These are proved of every run,** whether it's real or rehearsed:
+- The reserved current is never over `--limit`, or below zero.
+- A request succeeds exactly when it fits. Freed current goes to the oldest waiting requests that
   fit.
-- The amount that's worked out for a step to reserve is the largest current of itself and the rest
-  of its group. A joined step's is never more than that of the step before it.
-- A joined step *exchanges* the last pulse's reservation for its own, which can't be refused. The
-  difference goes to the oldest waiting requests that fit.
-- A reservation can't be copied or forgotten, on any path. The compiler enforces this one.
-- A cell can only be switched on with a reservation, and at that reservation's current.
-- Switching a cell on or off keeps its charge and leaves the other cells alone.
+- No reservation is copied or forgotten. A cell is switched on only with a reservation, and at that
+  reservation's current.
+- Only a group's first step ever waits.
 
-**Proved of a real run**
-- There's one supply, whose limit is `--limit`. The channels are given `--patience` and `--cutoff`.
-- A channel takes its program's steps in order. A step asks for the largest current of itself and
-  the rest of its group, and has at most one pulse, at its own current. Its readings come from its
-  own cell.
-- A step counts as run only if its whole duration passed. A skipped step doesn't switch the cell on.
-- Only a pulse switches a cell on, and it switches it off before its reservation is released or
-  exchanged.
-- A step asks for an exchange exactly when it's joined and the step before it ran, unless the
-  channel ends first. None of the earlier pulse's current is freed before that.
-- A joined step never waits. Unless its channel ends or the run is being stopped, it runs if the
-  step before it ran, and is skipped without asking for current if that was skipped.
-- Unless the run is being stopped, a group's first step is skipped only after it has waited, and
-  never if it's given current, however late that comes.
-- A step never counts as run if the `end_mv` in its trace is past `--cutoff`. Without that option,
-  no step is cut off.
-- A channel ends at its first cutoff, stop or failed write, or else after its last step. Its summary
-  says which, and counts the steps that were recorded as run and as skipped.
-- Unless a write fails, each step gets one trace row, and any wait, skip, cutoff or stop is logged
-  first. So is the grant, if the step waited and then ran. The log and the trace agree on how long
-  it waited.
-- The exit code that's worked out for the channels is 3 if any failed to write or the summary
-  couldn't be printed, or else 1 if any was cut off, or else 0.
+**These are proved of a real run:**
+- A channel takes its steps in order, until they end or it's cut off, stopped or fails to write.
+- A step asks for the largest current of itself and the rest of its group. It has at most one pulse,
+  at its own current, and its cell is switched off before that current is freed.
+- A step counts as run only if its whole duration passed and its recorded end is within the cutoff.
+- Unless the run is being stopped, a group's first step is skipped only after it has waited in vain,
+  and a group runs whole or is skipped whole, if its channel doesn't end early.
+- Unless a write fails, each step that's taken gets one trace row, and every wait and skip is
+  logged. The summary counts those rows.
 
-**Proved of a rehearsal.** It has its own code for taking steps, so the list for a real run doesn't
-carry over.
-- It's given `--limit`, `--patience` and `--cutoff`, both for its report and for its files.
-- Neither `peak` nor a total in the log is ever over the limit.
-- The channels read no real clock and no random numbers.
-- A channel that has just been granted current goes next. Otherwise the one that's due first does,
-  with ties in the order that NOTES.md gives. The log is in time order.
-- Once a pulse has run and its row is written, a joined step after it asks for an exchange, for its
-  own current, before any current is freed or given. No joined step is ever logged as waiting.
-- A step that's recorded as run lasted exactly its duration. One that's skipped waited exactly the
-  patience if it's the first of its group, and otherwise not at all.
-- A program's planned charge is added up exactly.
-- No files are made without `--out`, or before the figures have been worked out. No figures are
-  printed once a file has failed to be written or saved to disk, or a signal has been noticed.
+**These are proved of a rehearsal,** which has its own code for taking steps:
+- A pulse that's recorded as run lasted exactly its duration. A group's first step that's skipped
+  waited exactly the patience.
+- The log is in time order, and `peak` is never over the limit.
+- No files are made without `--out`, and no figures are printed once a write has failed.
 
-**Proved only in part**
-- The supply never has to take back more than a channel holds. That's proved for any order of
-  requests, releases and exchanges, in src/holders.stet. It assumes that a channel does one thing at
-  a time, and that no release comes between a request's refusal and the start of its wait. Those two
-  are only tested. It also assumes that no exchange asks for more, which is checked at run time.
-- The proofs about a step's pulse and cell assume that each reservation is for the channel, the
-  current and the amount that were asked for. That's proved separately, of the supply.
-- A rehearsal cuts a pulse off at its last microsecond within the cutoff. The search for that time
-  is proved: the cell is within the cutoff then, and a microsecond later isn't, or else the time is
-  0 for a cell that starts past it. That the search gets the right cutoff, and that its answer is
-  used, are only tested.
+**These are checked each time, as the program runs:** a pulse draws no more than it reserved, a
+channel gives back no more than it holds, and a joined step takes over its own channel's current and
+needs no more than that.
 
-**Also checked at run time**, on every call: a channel holds all the current that it releases,
-exchanges or collects after a wait. A step's current is no larger than what it reserves. An exchange
-stays on its own channel, and never asks for more than it gives up. A channel waits with only one
-request at a time, and only if that doesn't fit.
-
-**Only tested**
-- Everything on the way in: parsing the options and the programs, including that no line or heading
-  is lost, which file goes to which channel, and turning `duration_ms` into the duration that the
-  proofs speak of.
-- Everything on the way out: writing the files and the summary, stopping at a signal, and the exit
-  code that the program ends with.
-- With all the channels running, what the cells draw stays within what's reserved, and nothing is
-  left reserved at the end. Simulations check this through races, failed writes, cutoffs and stops.
-- That in a real run, a joined step begins, and frees what it doesn't need, as soon as the pulse
-  before it ends.
-- That a real wait lasts until patience runs out, that a channel wakes when it's granted current,
-  and that the recorded times, currents and potentials are the real ones. The tests go up to a
-  patience of 90 minutes and a cutoff of 48 V.
-- How a cell's potential is worked out, and that a pulse is cut off as it reaches the cutoff and no
-  sooner. Both are compared with a plain model over whole runs.
-- The rest of a rehearsal, which is also compared with a plain model:
-  - that each step draws its own current and reserves the amount that was worked out for it, and
-    that its cell is switched off after its pulse
-  - that a joined step begins at once, and that a group runs whole or is skipped whole
-  - which steps run, wait or are cut off
-  - that `peak` is the true peak, and the figures for `ended`, `waited` and `charge`
-- A rehearsal's limits on size, and how a failed write or a stop ends one of its channels.
-- That a rehearsal repeats byte for byte, and that no step waits at `no waits from` while some step
-  does at 1 µA less.
+**These are only tested:**
+- The options and the programs are read correctly, and no line or heading is lost.
+- The files and the summary are written correctly, a signal stops the run, and the command ends with
+  the right exit code.
+- With all the channels running at once, the cells draw no more than is reserved, and nothing is
+  left reserved at the end. Simulations try this with races, failed writes, cutoffs and stops.
+- In a real run, a wait lasts until the current is granted or patience runs out, a joined step
+  begins at once, and the recorded times, currents and potentials are the true ones.
+- A cell's potential is right, and a pulse is cut off as it reaches the cutoff and no sooner.
+- In a rehearsal, the right steps run, wait or are cut off, each reserves and draws the right
+  current, groups stay whole, and the figures are right. These are compared with a plain model.
+- A rehearsal repeats byte for byte and keeps to its limits on size, and `no waits from` is the
+  smallest limit at which no step waits.

@@ -82,19 +82,17 @@ fn create_output(folder: cli.File, channels: Int, start: MonotonicTime? = none) 
   }
 }
 
+fn sync_files(files: Output) {
+  as_cleanup(() => files.sync()) catch e {
+    fail Failure { exit_code: lost_output, message: e.unquoted() }
+  }
+}
+
 fn report(exit_code: u8, message: Str) -> u8 {
   io.report(exit_code, "current-budget: {system.unquoted_line(message)}")
 }
 
-// Returns whether the files are safely on the disk, and reports the reason if they aren't.
-fn sync_files(files: Output) -> Bool {
-  as_cleanup(() => files.sync()) catch e {
-    _ = report(lost_output, e.unquoted())
-    return false
-  }
-
-  true
-}
+fn Failure.report(self) -> u8 { report(@exit_code, @message) }
 
 fn print_summary(summaries: [Summary], figures: Str) {
   var text = ""
@@ -137,7 +135,7 @@ fn run_in_real_time(options: Options, programs: Programs, settings: Settings) ->
 
   // The channels' exit code is passed on, and only once the files are safely on the disk.
   claim if succeeds {
-    last report_channels returned code and result == if Output.sync returned _ { code } else { 3 }
+    last report_channels returned code and code == result and Output.sync returned _
   }
 
   claim before Output.sync(_) { channel.run_all returned _ }
@@ -158,7 +156,8 @@ fn run_in_real_time(options: Options, programs: Programs, settings: Settings) ->
   }
 
   exit_code = report_channels(summaries)
-  if sync_files(files) { exit_code } else { lost_output }
+  sync_files(files)
+  exit_code
 }
 
 // Returns the channels' summaries, and whether their files were synced.
@@ -171,7 +170,14 @@ fn write_rehearsal(
   // A signal that has already come is recorded in the files.
   files = as_cleanup(() => create_output(folder, programs.size, rehearsal.start))
   rehearsed = with Recorder = files { rehearsal.run(programs, limit, settings) }
-  (rehearsed.summaries, sync_files(files))
+
+  // A rehearsal's summary is still to be printed, so this failure can't end the command yet.
+  sync_files(files) catch failure {
+    _ = failure.report()
+    return (rehearsed.summaries, false)
+  }
+
+  (rehearsed.summaries, true)
 }
 
 // A signal is only noticed at a wait, and a claim can't ask what `tasks.yield_now` returned.
@@ -245,7 +251,7 @@ fn carry_out(options: Options) -> u8 {
 fn main() -> u8 {
   options = cli.read<Options>("current-budget") catch e { return cli.report(e) }
   (exit_code, received) = sockets.until_signal([:int, :term, :hup], 5s, () => {
-    carry_out(options) catch failure { report(failure.exit_code, failure.message) }
+    carry_out(options) catch failure { failure.report() }
   })
 
   if received is some(signal) { Signals.exit_with_signal(signal) }
